@@ -1,0 +1,82 @@
+// The pages to send, and the file that lists them, one to a line:
+//
+//     urgent 1234567/2 Chimney fire, 14 Mill Rd
+import ./characters
+import ./words { Address, Function }
+
+pub type Priority = urgent | routine
+
+pub type PagerAddress = Address where not words.is_reserved(it)
+pub type PageText = Text where every byte in it.bytes { ' ' <= byte <= '~' }
+
+const default_function: Function = 3  // By convention, this one means a text page.
+
+pub data Page {
+  priority: Priority,
+  address: PagerAddress,
+  function: Function = default_function,
+  text: PageText,  // A page with no text only sounds the tone.
+}
+
+// A page is sent as its address word, and then its text words.
+pub fn Page.word_count(self) -> Int { 1 + characters.payload_count(@text.size) }
+
+pub table Problem  | message: Str {
+  bad_priority     | "a page begins with urgent or routine"
+  bad_address      | "the address has to be a number from 0 to 2097151"
+  reserved_address | "that address is reserved for the sync or idle word"
+  bad_function     | "the function after the / has to be 0, 1, 2 or 3"
+  bad_text         | "the text has to be printable ASCII, with no tabs, accents or curly quotes"
+}
+
+pub data BadLine { number: Int, problem: Problem }
+
+const blank = ascii_set(" \t")
+
+// Returns the first word, and what follows the blanks after it.
+fn cut_word(line: [u8]) -> ([u8], [u8]) {
+  end = line.find_in(blank) else line.size
+  (line[..end], line[line.skip(end, blank)..])
+}
+
+fn parse_address(digits: [u8]) -> PagerAddress {
+  number = digits.parse_digits(10) else fail Problem.bad_address
+  address = Address.of(number) else fail Problem.bad_address
+  PagerAddress.of(address) else fail Problem.reserved_address
+}
+
+fn parse_function(digits: [u8]) -> Function {
+  number = digits.parse_digits(10) else fail Problem.bad_function
+  Function.of(number) else fail Problem.bad_function
+}
+
+fn parse_text(bytes: [u8]) -> PageText {
+  text = bytes.utf8() else fail Problem.bad_text
+  PageText.of(text) else fail Problem.bad_text
+}
+
+fn parse_page(line: [u8]) -> Page {
+  (name, rest) = cut_word(line)
+  (recipient, text) = cut_word(rest)
+  (address, function) = recipient.cut('/')
+  Page {
+    priority: Priority.from_name(name.lower_ascii().utf8_lossy()) else fail Problem.bad_priority,
+    address: parse_address(address),
+    function: if function is some(digits) { parse_function(digits) } else { default_function },
+    text: parse_text(text),
+  }
+}
+
+// Skips blank lines, and those that begin with #.
+pub fn parse(file: [u8]) -> List<Page> {
+  var pages = List<Page>(), number = 0
+  for untrimmed in file.split('\n') {
+    number += 1
+    line = untrimmed.trim()
+    if line.is_empty() or line.starts_with("#") { continue }
+    page = parse_page(line) catch problem { fail BadLine { number, problem } }
+    pages.push(page)
+  }
+
+  pages
+}
