@@ -1,0 +1,103 @@
+// Lays pages out in batches, in the order given, with each address in its own slot.
+import ./characters
+import ./pages { Page }
+import ./words { Slot, Word, batch_words, preamble_words, slot_at, slot_of }
+
+// The first position, from this one on, that's in the slot.
+pub fn next_in_slot(position: Size, slot: Slot) -> Size {
+  claim position <= result < position + batch_words and slot_at(result) == slot
+  claim every earlier in position..result { slot_at(earlier) != slot }
+
+  if slot_at(position) == slot { return position }
+  position + (2 * slot - position).floor_mod(batch_words)
+}
+
+// The position just past a page, if it goes out as soon as it can from this one on.
+pub fn end_of(page: Page, position: Size) -> Size {
+  next_in_slot(position, slot_of(page.address)) + page.word_count()
+}
+
+pub data Layout {
+  words: List<Word>,   // These fill whole batches, but for their sync words.
+  starts: List<Size>,  // The position of each page's address.
+}
+
+// The page's address is at `start`, in its own slot, and all of its text comes directly after.
+spec fn is_sent_at(sent: [Word], start: Size, page: Page) -> Bool {
+  payloads = characters.pack(page.text)
+  start + payloads.size < sent.size
+    and start % 16 / 2 == page.address % 8
+    and sent[start] == Word.of_address(page.address, page.function)
+    and every index, payload in payloads { sent[start + 1 + index] == :text(payload) }
+}
+
+fn words_of(page: Page) -> List<Word> {
+  claim result.size == page.word_count()
+
+  var sent: List<Word> = [Word.of_address(page.address, page.function)]
+  sent + characters.pack(page.text).map(payload => Word.text(payload))
+}
+
+pub fn lay_out(pages: [Page]) -> Layout {
+  claim result.starts.size == pages.size
+  claim every index, page in pages { is_sent_at(result.words, result.starts[index], page) }
+
+  // The pages keep their order, and nothing else is sent but idle words.
+  claim every index in 1..pages.size {
+    result.starts[index - 1] + pages[index - 1].word_count() <= result.starts[index]
+  }
+
+  claim result.words.count(word => word != :idle) == pages.sum(page => page.word_count())
+  claim result.words.size % batch_words == 0 and result.words.last() == :idle
+
+  var sent = List<Word>(), starts = List<Size>()
+  for done, page in pages {
+    invariant starts.size == done
+    invariant every index in 0..done { is_sent_at(sent, starts[index], pages[index]) }
+    invariant every index in 1..done {
+      starts[index - 1] + pages[index - 1].word_count() <= starts[index]
+    }
+
+    invariant done == 0 or starts[done - 1] + pages[done - 1].word_count() == sent.size
+    invariant sent.count(word => word != :idle) == pages[..done].sum(each => each.word_count())
+
+    start = next_in_slot(sent.size, slot_of(page.address))
+    sent.grow_to(start, :idle)
+    sent.append(words_of(page))
+    starts.push(start)
+  }
+
+  // A pager only knows that its text is over when another word arrives, so there's always one more.
+  sent.grow_to((sent.size + 1).round_up(batch_words), :idle)
+  Layout { words: sent, starts }
+}
+
+// Where a position comes in the transmission, counting the preamble and the sync words.
+pub fn index_on_air(position: Size) -> Size {
+  preamble_words + position + position / batch_words + 1
+}
+
+// All that goes on the air: the preamble, and then each batch behind a sync word.
+pub fn transmission(sent: [Word]) -> List<u32> {
+  require sent.size % batch_words == 0
+
+  claim result.size == 18 + sent.size / 16 * 17
+  claim every index in 0..18 { result[index] == 0xAAAA_AAAA }
+  claim every batch in 0..sent.size / 16 { result[18 + 17 * batch] == Word.sync.codeword() }
+  claim every position, word in sent {
+    result[18 + 17 * (position / 16) + 1 + position % 16] == word.codeword()
+  }
+
+  List.filled_by(
+    preamble_words + sent.size + sent.size / batch_words,
+    index => word_on_air(sent, index),
+  )
+}
+
+fn word_on_air(sent: [Word], index: Size) -> u32 {
+  if index < preamble_words { return words.preamble }
+  batch = (index - preamble_words) / (batch_words + 1)
+  offset = (index - preamble_words) % (batch_words + 1)
+  word = if offset == 0 { Word.sync } else { sent[batch * batch_words + offset - 1] }
+  word.codeword()
+}
