@@ -1,0 +1,82 @@
+// Decides the order in which pages go out. The search only proposes a turn for each page, so
+// whatever it proposes, no page is lost or repeated, and none is put ahead of an urgent one.
+import ./batches { end_of }
+import ./pages { Page, Priority }
+import ./search
+
+pub fn order(pages: [Page]) -> List<Page> {
+  claim is_permutation(result, pages)
+  claim every later in 0..result.size {
+    every earlier in 0..later {
+      not (result[earlier].priority == :routine and result[later].priority == :urgent)
+    }
+  }
+
+  // Sorting out the slots never holds up the last urgent page, or the last page of all.
+  spec written_urgent = pages.filter(page => page.priority == :urgent)
+  spec written_routine = pages.filter(page => page.priority != :urgent)
+  claim finish(result[..written_urgent.size], 0) <= finish(written_urgent, 0)
+  claim finish(result, 0) <= finish(written_urgent + written_routine, 0)
+
+  urgent = shortened(pages.filter(page => page.priority == :urgent), 0)
+  routine = shortened(pages.filter(page => page.priority != :urgent), end_of_all(urgent, 0))
+  proof finish_in_two_parts(urgent, routine)
+  proof finish_in_two_parts(written_urgent, written_routine)
+  proof sooner_is_no_worse(written_routine, finish(urgent, 0), finish(written_urgent, 0))
+  urgent + routine
+}
+
+// Keeps the order given unless another one ends sooner.
+fn shortened(pages: [Page], start: Size) -> List<Page> {
+  claim is_permutation(result, pages)
+  claim finish(result, start) <= finish(pages, start)
+
+  proposed = rearranged(pages, search.short_order(pages, start))
+  if end_of_all(proposed, start) < end_of_all(pages, start) { proposed } else { pages }
+}
+
+fn rearranged(pages: [Page], indexes: [Size]) -> List<Page> {
+  claim is_permutation(result, pages)
+
+  var turns = List.filled(pages.size, 0)
+  for turn, index in indexes { turns[index] = turn }
+
+  var entries = List.filled_by(pages.size, index => (turns[index], pages[index]))
+  spec written = entries
+  entries.sort_by(entry => entry.0)
+  proof permutation_map(entries, written, entry => entry.1)
+  prove identical(written.map(entry => entry.1), pages)
+  entries.map(entry => entry.1)
+}
+
+fn end_of_all(pages: [Page], start: Size) -> Size {
+  claim result == finish(pages, start)
+
+  var position = start
+  for done, page in pages {
+    invariant position == finish(pages[..done], start)
+
+    position = end_of(page, position)
+  }
+
+  position
+}
+
+// The position just past the last page, if they go in this order from `start`.
+spec fn finish(pages: [Page], start: Int) -> Int {
+  last = pages.last() else return start
+  ready = finish(pages[..pages.size - 1], start)
+  into_slot = (ready - last.address % 8 * 2).floor_mod(16)
+  wait = if into_slot < 2 { 0 } else { 16 - into_slot }
+  ready + wait + 1 + (last.text.size * 7).ceil_div(20)
+}
+
+proof fn finish_in_two_parts(first: [Page], second: [Page]) {
+  claim finish(first + second, 0) == finish(second, finish(first, 0))
+}
+
+proof fn sooner_is_no_worse(pages: [Page], sooner: Int, later: Int) {
+  require sooner <= later
+
+  claim finish(pages, sooner) <= finish(pages, later)
+}
