@@ -5,12 +5,18 @@ import system
 import ./batches
 import ./pages { Page }
 import ./recording
+import ./report { Baud }
 import ./schedule
 
 // Packs fire callouts into POCSAG pager batches. With no FILE, it reads standard input.
 // A file of pages has lines such as: urgent 1234567 Chimney fire, 14 Mill Rd
 type Command =
-  | encode(file: cli.FileOrDash?)  // print a file of pages as a recording of 0s and 1s
+  | plan(file: cli.FileOrDash?, Timing)  // show when each page in a file would go out
+  | encode(file: cli.FileOrDash?)        // print a file of pages as a recording of 0s and 1s
+
+data Timing {
+  baud: Baud = 1200,  // bits a second, usually 512, 1200 or 2400
+}
 
 Command is cli.Cli
 
@@ -36,6 +42,12 @@ fn read_pages(file: cli.FileOrDash?) -> List<Page> {
   written
 }
 
+fn plan(file: cli.FileOrDash?, baud: Baud) -> u8 {
+  text = report.plan(read_pages(file), baud)
+  io.with_stdout(add => add(text))
+  0
+}
+
 fn encode(file: cli.FileOrDash?) -> u8 {
   layout = batches.lay_out(schedule.order(read_pages(file)))
   io.with_stdout(add => recording.write(layout, add))
@@ -44,6 +56,7 @@ fn encode(file: cli.FileOrDash?) -> u8 {
 
 fn run(command: Command) -> u8 {
   match command {
+    :plan(file, timing) => plan(file, timing.baud)
     :encode(file) => encode(file)
   }
 }

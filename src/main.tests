@@ -1,9 +1,10 @@
 // These tests run the real main on a simulated machine.
 import server/scenarios { CommandResult, run_command }
 
+const two_pages = "routine 8 Drill\nurgent 1234567/1 Barn fire\n"
+
 fn with_tool(scene: fn()) {
-  files = [("pages", "routine 8 Drill\nurgent 1234567/1 Barn fire\n")]
-  scenarios.run(main, autostart: false, files: files.map(x => (x.0, x.1.bytes)), scene)
+  scenarios.run(main, autostart: false, files: [("pages", two_pages)], scene)
 }
 
 fn refusal(message: Str) -> CommandResult {
@@ -39,5 +40,30 @@ test "nothing is printed for bad input" with scenarios {
     expect run_command("encode", input: "# none\n") == refusal("there are no pages to send")
     expect run_command("encode", input: "urgent 8 Go\nsoon 9 Go")
       == refusal("line 2: a page begins with urgent or routine")
+  })
+}
+
+test "plan shows the order, the airtime and what reordering saved" with scenarios {
+  // At 3200 baud a word takes 10 ms. The first page has five words, and a sync word among them.
+  expected = """
+       START  AIRTIME  ADDRESS    BATCH  SLOT  PRIORITY  TEXT
+    330.0 ms  60.0 ms  1234567/1      1     7  urgent    Barn fire
+    400.0 ms  10.0 ms  10/3           2     2  routine
+    530.0 ms  30.0 ms  8/3            3     0  routine   Drill
+
+    3 pages in 3 batches, 690.0 ms on the air at 3200 baud.
+    26 idle words spent waiting for slots (28 without reordering).
+
+    """
+  with_tool(() => {
+    expect run_command("plan --baud 3200", input: "{two_pages}routine 10")
+      == CommandResult { stdout: expected }
+  })
+}
+
+test "the speed is 1200 baud unless another is given" with scenarios {
+  with_tool(() => {
+    expect run_command("plan pages").stdout.contains("1840.0 ms on the air at 1200 baud")
+    expect run_command("plan pages --baud 0").exit_code == 2
   })
 }

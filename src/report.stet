@@ -1,0 +1,47 @@
+// The tables that people read.
+import unicode
+import ./batches { Layout, index_on_air }
+import ./pages { Page }
+import ./schedule
+import ./words { batch_words, word_bits }
+
+pub type Baud = Int where it >= 1
+
+fn time_of(bits: Int, baud: Baud) -> Text { "{(F64(bits) * 1000.0 / F64(baud)).to_fixed(1)} ms" }
+
+// The idle words that only fill out the last batch aren't counted.
+fn waiting_words(layout: Layout) -> Int {
+  last_start = layout.starts.last() else return 0
+  layout.words[..last_start].count(word => word == :idle)
+}
+
+pub fn plan(written: [Page], baud: Baud) -> Text {
+  ordered = schedule.order(written)
+  layout = batches.lay_out(ordered)
+  var rows: List<List<Text>> = [
+    ["START", "AIRTIME", "ADDRESS", "BATCH", "SLOT", "PRIORITY", "TEXT"],
+  ]
+  for index, page in ordered { rows.push(planned_row(page, layout.starts[index], baud)) }
+
+  batch_count = (layout.words.size / batch_words).with_noun("batch", "batches")
+  total = time_of(batches.transmission(layout.words).size * word_bits, baud)
+  waiting = waiting_words(layout).with_noun("idle word", "idle words")
+  unordered = batches.lay_out(written.sorted_by(page => page.priority == :routine))
+  unicode.format_table(rows, [:right, :right, :left, :right, :right])
+    + "\n{ordered.size.with_noun("page", "pages")} in {batch_count}, {total} on the air at {baud} baud.\n"
+    + "{waiting} spent waiting for slots ({waiting_words(unordered).with_commas()} without reordering).\n"
+}
+
+fn planned_row(page: Page, position: Size, baud: Baud) -> List<Text> {
+  first = index_on_air(position)
+  end = index_on_air(position + page.word_count() - 1) + 1
+  [
+    time_of(first * word_bits, baud),
+    time_of((end - first) * word_bits, baud),
+    "{page.address}/{page.function}",
+    "{position / batch_words + 1}",
+    "{words.slot_at(position)}",
+    page.priority.name,
+    page.text,
+  ]
+}
