@@ -2,6 +2,25 @@
 import ./batches { Layout, index_on_air }
 import ./words { Word, batch_words, word_bits }
 
+pub type Bit = u8 where it <= 1
+
+pub data NotABit { line: Int }
+
+pub fn parse(file: [u8]) -> List<Bit> {
+  var bits = List<Bit>(), number = 0
+  for line in file.split('\n') {
+    number += 1
+    (digits, _) = line.cut('#')
+    for digit in digits {
+      if digit.is_space() { continue }
+      if digit is not '0' | '1' { fail NotABit { line: number } }
+      bits.push(digit - '0')
+    }
+  }
+
+  bits
+}
+
 // Writes a word to a line, and says what each one is, so that it's easy to damage one by hand.
 pub fn write<E>(layout: Layout, add: fn([u8]) fails E) fails E {
   on_air = batches.transmission(layout.words)

@@ -1,5 +1,7 @@
 // Made-up pages for generated tests. They use few addresses, so that pages often share one.
+import ./batches
 import ./pages { Page, Priority }
+import ./recording { Bit }
 import ./words { Function }
 
 type Pager = Int where 0 <= it < 12
@@ -18,4 +20,14 @@ pub fn pages_of(samples: [Sample]) -> List<Page> {
       text: "{index}:Barn-fire~".repeat(6).first_bytes(sample.length),
     }
   })
+}
+
+// The bits that go on the air for these pages, in the order given.
+pub fn bits_of(sent: [Page]) -> List<Bit> {
+  var bits = List<Bit>()
+  for word in batches.transmission(batches.lay_out(sent).words) {
+    for shift in reverse 0..32 { bits.push(u8((word >> shift) & 1)) }
+  }
+
+  bits
 }
