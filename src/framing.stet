@@ -1,0 +1,185 @@
+// Finds the batches in a stream of bits, and reads their words.
+import ./check_bits { distance, repair }
+import ./recording { Bit }
+import ./words { Address, Function, Payload, Word, batch_words, word_bits }
+
+const batch_bits = (1 + batch_words) * word_bits
+const sync_codeword = Word.sync.codeword()
+
+// A sync word that's due is still recognized with this many flips, though it counts as unreadable.
+// Every other codeword is at least six bits from it, so none that can be repaired is this close.
+const sync_tolerance = 4
+
+pub type Content =
+  | preamble
+  | noise       // bits outside any batch that was found
+  | unreadable  // a word in a batch
+  | sync
+  | idle
+  | address(Address, Function)
+  | text(Payload)
+
+// A stretch of the recording, from bit `start` up to `end`.
+pub data Span {
+  start: Size,
+  end: Size,
+  content: Content,
+  is_repaired: Bool = false,
+  may_have_slipped: Bool = false,  // Its batch didn't end on time.
+}
+
+pub fn split(bits: [Bit]) -> List<Span> {
+  claim accounts_for(result, bits, bits.size)
+
+  var spans = List<Span>(), at = 0
+  while at < bits.size {
+    invariant 0 <= at <= bits.size and accounts_for(spans, bits, at)
+
+    // Past the start, `at` is the end of a batch, where the next sync word is due.
+    start = if at > 0 and resembles_sync(bits, at) { at } else { find_sync(bits, at) }
+    add_gap(edit spans, bits, at, start)
+    if start == bits.size { break }
+    at = add_batch(edit spans, bits, start)
+  }
+
+  spans
+}
+
+// No bit before `end` is skipped, and each span that's said to be a word really reads as that word.
+spec fn accounts_for(spans: [Span], bits: [Bit], end: Int) -> Bool {
+  if spans.size == 0 { return end == 0 }
+  spans[0].start == 0
+    and spans[spans.size - 1].end == end
+    and every index in 1..spans.size { spans[index - 1].end == spans[index].start }
+    and every span in spans { span.start < span.end and is_true_to(span, bits) }
+}
+
+spec fn is_true_to(span: Span, bits: [Bit]) -> Bool {
+  if span.content is :preamble | :noise { return true }
+  if span.end != span.start + 32 { return false }
+  (word, is_repaired) = read_word(bits, span.start) else return span.content == :unreadable
+  span.is_repaired == is_repaired and match word {
+    :sync => span.content == :sync
+    :idle => span.content == :idle
+    :address(prefix, sent) =>
+      span.content is :address(address, function) and address / 8 == prefix and function == sent
+    :text(payload) => span.content == :text(payload)
+  }
+}
+
+// Returns none if the recording ends first.
+fn word_at(bits: [Bit], at: Size) -> u32? {
+  claim (result is none) == (at + word_bits > bits.size)
+
+  if at > bits.size - word_bits { return none }
+  var word: u32 = 0
+  for bit in bits[at..at + word_bits] { word = (word << 1) | bit }
+  word
+}
+
+// Returns a readable word, and whether it had to be repaired.
+fn read_word(bits: [Bit], at: Size) -> (Word, Bool)? {
+  reading = try repair(try word_at(bits, at))
+  (Word.from_data(reading.data), reading.is_repaired)
+}
+
+fn resembles_sync(bits: [Bit], at: Size, flips: Int = sync_tolerance) -> Bool {
+  word_at(bits, at) is some(word) and distance(word, sync_codeword) <= flips
+}
+
+// Where the next readable sync word begins, or else the end of the recording.
+fn find_sync(bits: [Bit], from: Size) -> Size {
+  require from <= bits.size
+
+  claim from <= result and (result == bits.size or result + word_bits <= bits.size)
+
+  for at in from..bits.size {
+    if resembles_sync(bits, at, flips: 1) { return at }
+  }
+
+  bits.size
+}
+
+// Check bits can't show that a bit was lost or gained, since a shifted codeword is often another
+// codeword. And a whole lost word moves addresses into other slots. Only the batch's length tells.
+fn ends_on_time(bits: [Bit], start: Size) -> Bool {
+  end = start + batch_bits
+  for at in start + word_bits..end by word_bits {
+    if resembles_sync(bits, at, flips: 1) { return false }
+  }
+
+  if end == bits.size or resembles_sync(bits, end) { return true }
+
+  // Otherwise the transmitter has to have stopped here, just after an idle word.
+  read_word(bits, end - word_bits) is some((:idle, _)) and read_word(bits, end) is none
+}
+
+// Reads the batch whose sync word is at `start`, and returns where its last word ends.
+fn add_batch(edit spans: List<Span>, bits: [Bit], start: Size) -> Size {
+  require start + word_bits <= bits.size
+  proved require accounts_for(spans, bits, start)
+
+  claim start < result <= bits.size and accounts_for(spans, bits, result)
+
+  may_have_slipped = not ends_on_time(bits, start)
+  limit = if may_have_slipped { find_sync(bits, start + word_bits) } else { bits.size }
+  count = min(limit - start, batch_bits) / word_bits
+  for index in 0..count {
+    invariant accounts_for(spans, bits, start + index * word_bits)
+
+    spans.push(word_span(bits, start + index * word_bits, index, may_have_slipped))
+  }
+
+  start + count * word_bits
+}
+
+// `index` is the word's place in its batch, where the sync word's is 0.
+fn word_span(bits: [Bit], start: Size, index: Size, may_have_slipped: Bool) -> Span {
+  claim result.start == start and result.end == start + word_bits and is_true_to(result, bits)
+
+  span = Span { start, end: start + word_bits, content: :unreadable, may_have_slipped }
+  (word, is_repaired) = read_word(bits, start) else return span
+  content: Content = match word {
+    :sync => :sync
+    :idle => :idle
+    :address(prefix, function) =>
+      :address(words.address_in(words.slot_at(index - 1), prefix), function)
+    :text(payload) => :text(payload)
+  }
+
+  Span { ..span, content, is_repaired }
+}
+
+// Sorts the bits between batches into preamble and noise. It judges a word's length at a time, so
+// that a long preamble can't hide a batch that lost its sync word.
+fn add_gap(edit spans: List<Span>, bits: [Bit], from: Size, to: Size) {
+  require from <= to <= bits.size
+  proved require accounts_for(spans, bits, from)
+
+  claim accounts_for(spans, bits, to)
+
+  var start = from
+  while start < to {
+    invariant start <= to and accounts_for(spans, bits, start)
+
+    is_preamble = begins_alternating(bits[start..to])
+    var end = min(start + word_bits, to)
+    while end < to and begins_alternating(bits[end..to]) == is_preamble {
+      end = min(end + word_bits, to)
+    }
+
+    spans.push(Span { start, end, content: if is_preamble { :preamble } else { :noise } })
+    start = end
+  }
+}
+
+// One bit in eight may repeat the one before, which allows two flips in a word's length.
+fn begins_alternating(bits: [Bit]) -> Bool {
+  sample = bits.first_items(word_bits)
+  var repeats = 0
+  for at in 1..sample.size {
+    if sample[at] == sample[at - 1] { repeats += 1 }
+  }
+
+  repeats * 8 <= sample.size
+}

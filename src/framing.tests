@@ -1,0 +1,74 @@
+import ./pages
+import ./samples { bits_of }
+
+// The first sync word is at bit 576, and the second at 1120.
+fn two_batches() -> List<Bit> { bits_of(pages.parse("urgent 15 Barn fire")) }
+
+// Shows a span as a letter, with a ! for a sync word whose batch may have slipped.
+fn picture(bits: [Bit]) -> Text {
+  letters = split(bits).map(span => match span.content {
+    :preamble => "P"
+    :noise => "~"
+    :unreadable => "?"
+    :sync => if span.may_have_slipped { "!" } else { "S" }
+    :idle => "."
+    :address(_, _) => "A"
+    :text(_) => "t"
+  })
+
+  letters.join("")
+}
+
+fn with_flips(from: Size, count: Size) -> List<Bit> {
+  var bits = two_batches()
+  for at in from..from + count { bits[at] ^= 1 }
+  bits
+}
+
+test "an address gets its lowest bits from its slot" {
+  expect split(two_batches())[16] == Span { start: 1056, end: 1088, content: :address(15, 3) }
+}
+
+test "no single flip, anywhere, changes what's read" {
+  for at in 0..two_batches().size {
+    expect picture(with_flips(at, 1)) == "PS..............AtSttt............."
+  }
+}
+
+test "a batch is found with any amount of preamble" {
+  expect picture(two_batches()[each(0..40)..]) == "PS..............AtSttt............."
+  expect picture(two_batches()[576..]) == "S..............AtSttt............."
+}
+
+test "transmissions are found among noise, and back to back" {
+  noise: List<Bit> = List.filled_by(77, at => u8(at / 3 % 2))
+  one = "PS..............AtSttt............."
+  expect picture(two_batches() + two_batches() + noise + two_batches()) == "{one}{one}~{one}"
+}
+
+test "a damaged sync word that comes when it's due keeps its batch" {
+  expect picture(with_flips(1120, each(2, 3, 4))) == "PS..............At?ttt............."
+}
+
+test "a batch whose sync word can't be found is noise" {
+  expect picture(with_flips(576, 2)) == "P~Sttt............."
+  expect picture(with_flips(1120, 5)) == "P!..............At~"
+}
+
+test "a batch that loses or gains any number of bits is doubted" {
+  bits = two_batches()
+  for count in 1..400 {
+    for changed in [bits[..700] + bits[700 + count..], bits[..700 + count] + bits[700..]] {
+      expect picture(changed).starts_with("P!") and picture(changed).ends_with("Sttt.............")
+    }
+  }
+}
+
+test "a batch that's cut short is doubted" {
+  expect picture(two_batches()[..1200]) == "PS..............At!t~"
+}
+
+test "any bits at all are accounted for" (before: List<Bit>, cut: u16, after: List<Bit>) {
+  bits = before + two_batches().first_items(cut % 2000) + after
+  expect split(bits).sum(span => span.end - span.start) == bits.size
+}
