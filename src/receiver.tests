@@ -1,0 +1,72 @@
+import ./characters
+import ./pages
+import ./recording { Bit }
+import ./samples { Sample, bits_of, pages_of }
+
+type Few = List<Sample> where it.size <= 8
+type Place = Int where 0 <= it < 32
+
+fn heard(bits: [Bit]) -> List<Message> { gather(framing.split(bits)) }
+
+test "every page comes through with a flip in every word" (samples: Few, places: [Place; 7]) {
+  sent = pages_of(samples)
+  var bits = bits_of(sent)
+  for word in 0..bits.size / 32 { bits[word * 32 + places[word % 7]] ^= 1 }
+
+  messages = heard(bits)
+  expect messages.size == sent.size
+  for index, page in sent {
+    expect messages[index].recipient == (page.address, page.function)
+    expect messages[index].payloads == characters.pack(page.text)
+    expect messages[index].is_whole
+  }
+}
+
+test "the text behind a lost address doesn't go to the address before" {
+  // Words 19 to 21 are the first page, and word 22 is the second's address.
+  var bits = bits_of(pages.parse("urgent 8 Fire\nurgent 9 Stand down"))
+  for at in [22 * 32, 22 * 32 + 9] { bits[at] ^= 1 }
+
+  expect heard(bits) == [
+    Message {
+      first: 2,
+      end: 5,
+      recipient: (8, 3),
+      payloads: characters.pack("Fire"),
+      is_whole: false,
+    },
+    Message {
+      first: 6,
+      end: 10,
+      recipient: none,
+      payloads: characters.pack("Stand down"),
+      is_whole: true,
+    },
+  ]
+}
+
+test "a recording that ends within a page doesn't end the page" {
+  bits = bits_of(pages.parse("urgent 15 Barn fire"))
+  expect heard(bits[..576 + 544]).map(message => message.is_whole) == [false]
+}
+
+test "whatever words are lost, an address gets only its own text" (
+  samples: Few,
+  losses: List<(u8, Place)>,
+) {
+  sent = pages_of(samples)
+  var bits = bits_of(sent)
+  for word, place in Map.of(losses, loss => (loss.0 % (bits.size / 32), loss.1)) {
+    bits[word * 32 + place] ^= 1
+    bits[word * 32 + (place + 11) % 32] ^= 1
+  }
+
+  for message in heard(bits) {
+    recipient = message.recipient else continue
+    texts = sent
+      .filter(page => recipient == (page.address, page.function))
+      .map(page => characters.pack(page.text))
+    expect texts.any(text => text.first_items(message.payloads.size) == message.payloads)
+    if message.is_whole { expect texts.has(message.payloads) }
+  }
+}
