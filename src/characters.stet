@@ -28,6 +28,41 @@ pub fn unpack(payloads: [Payload], skipped: Size = 0) -> List<u8> {
   List.filled_by(count, index => u8(character_at(payloads, skipped + index * character_bits)))
 }
 
+// The text as it's shown to people. Senders pad with NUL, ETX or EOT, which is dropped. Any other
+// control character becomes its picture, such as ␛, so that a recording can't command a terminal.
+pub fn readable(payloads: [Payload], skipped: Size = 0) -> Text {
+  var text = unpack(payloads, skipped)
+  while text.last() is some(0x00 | 0x03 | 0x04) { _ = text.pop() }
+
+  var shown = ""
+  for character in text {
+    shown.push_char(match character {
+      0x00..=0x1F => Char.of(0x2400 + u32(character)) else panic("each control has a picture")
+      0x7F => '␡'
+      else => Char(character)
+    })
+  }
+
+  shown
+}
+
+// Text that has lost its beginning may start in the middle of a character. This guesses where the
+// first whole one is, by which reading looks most like words.
+pub fn readable_fragment(payloads: [Payload]) -> Text {
+  require not payloads.is_empty()
+
+  readings = List.filled_by(character_bits, skipped => readable(payloads, skipped))
+  readings.min_by(text => oddness(text)) else panic("there are seven readings")
+}
+
+fn oddness(text: Str) -> Int {
+  text.char_list().sum(character => match character {
+    'a'..='z' | 'A'..='Z' | '0'..='9' | ' ' => 0
+    '!'..='~' => 1
+    else => 3
+  })
+}
+
 pub proof fn unpacking_undoes_packing(text: [u8]) {
   require every character in text { character < 128 }
 

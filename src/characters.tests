@@ -19,3 +19,14 @@ test "text can be picked up after a lost word" {
   // The second word begins with the last bit of the third character.
   expect unpack(pack("Chimney fire, Elm Rd")[1..], skipped: 1) == "mney fire, Elm Rd".bytes
 }
+
+test "padding is dropped, and other controls are shown as pictures" {
+  expect readable(pack("a\u{1B}[2J\n\u{0}b\u{7F}\u{3}\u{4}")) == "a␛[2J␊␀b␡"
+}
+
+test "a fragment is read from its first whole character" {
+  text =
+    each("Chimney fire at 14 Mill Rd, Engine 2 respond", "BARN FIRE, ROUTE 9. ALL UNITS RESPOND")
+  lost = each(0..8)
+  expect readable_fragment(pack(text)[lost..]) == text[(lost * 20).ceil_div(7)..]
+}
