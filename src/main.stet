@@ -3,16 +3,21 @@ import cli
 import io
 import system
 import ./batches
+import ./findings
+import ./framing
 import ./pages { Page }
 import ./recording
 import ./report { Baud }
 import ./schedule
 
-// Packs fire callouts into POCSAG pager batches. With no FILE, it reads standard input.
+// Packs fire callouts into POCSAG pager batches, and decodes recordings of them.
 // A file of pages has lines such as: urgent 1234567 Chimney fire, 14 Mill Rd
+// With no FILE, it reads standard input.
 type Command =
   | plan(file: cli.FileOrDash?, Timing)  // show when each page in a file would go out
   | encode(file: cli.FileOrDash?)        // print a file of pages as a recording of 0s and 1s
+  // list a recording's pages; exit with 1 if any is in doubt
+  | decode(file: cli.FileOrDash?, Timing)
 
 data Timing {
   baud: Baud = 1200,  // bits a second, usually 512, 1200 or 2400
@@ -20,6 +25,7 @@ data Timing {
 
 Command is cli.Cli
 
+const damaged_code: u8 = 1
 const bad_input_code: u8 = 2
 
 type BadInput { message: Text }
@@ -54,10 +60,30 @@ fn encode(file: cli.FileOrDash?) -> u8 {
   0
 }
 
+fn decode(file: cli.FileOrDash?, baud: Baud) -> u8 {
+  contents = read(file)
+  bits = recording.parse(contents) catch e {
+    fail BadInput { message: "line {e.line}: a recording has only 0s, 1s and # comments" }
+  }
+
+  spans = framing.split(bits)
+  if not spans.any(span => span.content == :sync) {
+    return io.report(
+      damaged_code,
+      "firepager: the recording has no sync word, so no batch was found",
+    )
+  }
+
+  found = findings.in_recording(spans)
+  io.with_stdout(add => add(report.decoded(found, spans, baud)))
+  if found.all(finding => finding.status == :ok) { 0 } else { damaged_code }
+}
+
 fn run(command: Command) -> u8 {
   match command {
     :plan(file, timing) => plan(file, timing.baud)
     :encode(file) => encode(file)
+    :decode(file, timing) => decode(file, timing.baud)
   }
 }
 

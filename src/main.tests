@@ -67,3 +67,57 @@ test "the speed is 1200 baud unless another is given" with scenarios {
     expect run_command("plan pages --baud 0").exit_code == 2
   })
 }
+
+// Encodes the two pages, and flips the first bits of some of the recording's lines.
+fn damaged(flips: [(Size, Size)]) -> Text {
+  var lines = run_command("encode pages").stdout.lines().map(line => copy line.bytes)
+  for (line, count) in flips {
+    for column in 0..count { lines[line][column] ^= 1 }
+  }
+
+  lines.map(line => line.utf8_lossy()).join("\n")
+}
+
+test "decode repairs single flips, and reports each page's airtime" with scenarios {
+  expected = """
+       START  AIRTIME  ADDRESS    REPAIRS  STATUS  TEXT
+    330.0 ms  60.0 ms  1234567/1        2  ok      Barn fire
+    530.0 ms  30.0 ms  8/3              0  ok      Drill
+
+    2 pages heard, 2 ok, in 690.0 ms at 3200 baud.
+    3 bits repaired, 0 words unreadable.
+
+    """
+  with_tool(() => {
+    expect run_command("decode --baud 3200", input: damaged([(18, 1), (33, 1), (37, 1)]))
+      == CommandResult { stdout: expected }
+  })
+}
+
+test "decode gives no address to the text after an unreadable word" with scenarios {
+  expected = """
+       START  AIRTIME  ADDRESS    REPAIRS  STATUS      TEXT
+    330.0 ms  10.0 ms  1234567/1        0  cut off
+    340.0 ms  10.0 ms  ?                0  unreadable
+    360.0 ms  30.0 ms  ?                0  no address  n fire
+    530.0 ms  30.0 ms  8/3              0  ok          Drill
+
+    2 pages heard, 1 ok, in 690.0 ms at 3200 baud.
+    0 bits repaired, 1 word unreadable.
+
+    """
+  with_tool(() => {
+    expect run_command("decode --baud 3200", input: damaged([(34, 2)]))
+      == CommandResult { exit_code: 1, stdout: expected }
+  })
+}
+
+test "a recording with no batch in it doesn't pass" with scenarios {
+  message = "firepager: the recording has no sync word, so no batch was found\n"
+  with_tool(() => {
+    expect run_command("decode", input: each("", "10", "0", "1").repeat(600))
+      == CommandResult { exit_code: 1, stderr: message }
+    expect run_command("decode pages")
+      == refusal("line 1: a recording has only 0s, 1s and # comments")
+  })
+}

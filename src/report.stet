@@ -1,6 +1,8 @@
 // The tables that people read.
 import unicode
 import ./batches { Layout, index_on_air }
+import ./findings { Finding }
+import ./framing { Span }
 import ./pages { Page }
 import ./schedule
 import ./words { batch_words, word_bits }
@@ -43,5 +45,32 @@ fn planned_row(page: Page, position: Size, baud: Baud) -> List<Text> {
     "{words.slot_at(position)}",
     page.priority.name,
     page.text,
+  ]
+}
+
+pub fn decoded(found: [Finding], spans: [Span], baud: Baud) -> Text {
+  require not spans.is_empty()
+
+  var rows: List<List<Text>> = [["START", "AIRTIME", "ADDRESS", "REPAIRS", "STATUS", "TEXT"]]
+  for finding in found { rows.push(decoded_row(finding, baud)) }
+
+  page_count = found.count(finding => finding.recipient is not none).with_noun("page", "pages")
+  ok_count = found.count(finding => finding.status == :ok).with_commas()
+  total = time_of(spans[spans.size - 1].end, baud)
+  repaired = spans.count(span => span.is_repaired).with_noun("bit", "bits")
+  unreadable = spans.count(span => span.content == :unreadable).with_noun("word", "words")
+  unicode.format_table(rows, [:right, :right, :left, :right])
+    + "\n{page_count} heard, {ok_count} ok, in {total} at {baud} baud.\n"
+    + "{repaired} repaired, {unreadable} unreadable.\n"
+}
+
+fn decoded_row(finding: Finding, baud: Baud) -> List<Text> {
+  [
+    time_of(finding.start, baud),
+    time_of(finding.end - finding.start, baud),
+    if finding.recipient is some((address, function)) { "{address}/{function}" } else { "?" },
+    "{finding.repairs}",
+    finding.status.text,
+    finding.text,
   ]
 }

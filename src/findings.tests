@@ -1,0 +1,44 @@
+import ./pages
+import ./recording { Bit }
+import ./samples { Sample, bits_of, pages_of }
+
+type Few = List<Sample> where it.size <= 8
+type Slip = Int where 1 <= it <= 100
+
+fn found(bits: [Bit]) -> List<Finding> { in_recording(framing.split(bits)) }
+
+fn statuses(bits: [Bit]) -> List<Status> { found(bits).map(finding => finding.status) }
+
+test "a page's airtime has a sync word inside it, but not one after it" {
+  (text, word_count) = each(("", 1), ("Go", 2), ("Fire", 4))
+  page = found(bits_of(pages.parse("urgent 15 {text}")))[0]
+  expect page.start == 1056 and page.end == 1056 + 32 * word_count
+}
+
+test "a page whose last word went missing isn't ok" {
+  bits = bits_of(pages.parse("urgent 15 Fire"))
+  expect statuses(bits[..1152] + bits[1184..]) == [:unconfirmed]
+}
+
+test "an unreadable sync word cuts a page off too" {
+  var bits = bits_of(pages.parse("urgent 15 Barn fire"))
+  for at in [1120, 1130] { bits[at] ^= 1 }
+  expect statuses(bits) == [:cut_off, :unreadable, :no_address]
+}
+
+test "after bits are lost or repeated, a page that's ok is one that was sent" (
+  samples: Few,
+  place: u16,
+  count: Slip,
+  is_lost: Bool,
+) {
+  sent = pages_of(samples)
+  bits = bits_of(sent)
+  at = 576 + place % (bits.size - 576 - count)
+  changed = if is_lost { bits[..at] + bits[at + count..] } else { bits[..at + count] + bits[at..] }
+  for finding in found(changed).filter(finding => finding.status == :ok) {
+    expect sent.any(
+      page => finding.recipient == (page.address, page.function) and finding.text == page.text
+    )
+  }
+}
