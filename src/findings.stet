@@ -11,6 +11,7 @@ pub table Status | text: Str {
   no_address     | "no address"
   unreadable     | "unreadable"
   no_sync        | "no sync"
+  bad_length     | "bad length"  // This is a batch. It may have lost a whole page.
 }
 
 // A page or a loss, from bit `start` up to `end`.
@@ -26,7 +27,9 @@ pub data Finding {
 // Returns them in the order they were heard.
 pub fn in_recording(spans: [Span]) -> List<Finding> {
   messages = receiver.gather(spans).map(message => of_message(message, spans))
-  (messages + spans.filter_map(of_loss)).sorted_by(finding => finding.start)
+  (messages + spans.filter_map(of_loss) + slipped_batches(spans)).sorted_by(
+    finding => finding.start
+  )
 }
 
 fn of_message(message: Message, spans: [Span]) -> Finding {
@@ -66,4 +69,16 @@ fn of_loss(span: Span) -> Finding? {
   }
 
   Finding { start: span.start, end: span.end, status }
+}
+
+fn slipped_batches(spans: [Span]) -> List<Finding> {
+  var found = List<Finding>()
+  for index, sync in spans {
+    if sync.content != :sync or not sync.may_have_slipped { continue }
+    rest = spans[index + 1..].first_items(words.batch_words)
+    length = rest.find_where(span => span.content is :sync | :preamble | :noise) else rest.size
+    found.push(Finding { start: sync.start, end: spans[index + length].end, status: :bad_length })
+  }
+
+  found
 }

@@ -17,7 +17,14 @@ test "a page's airtime has a sync word inside it, but not one after it" {
 
 test "a page whose last word went missing isn't ok" {
   bits = bits_of(pages.parse("urgent 15 Fire"))
-  expect statuses(bits[..1152] + bits[1184..]) == [:unconfirmed]
+  expect statuses(bits[..1152] + bits[1184..]) == [:unconfirmed, :bad_length]
+}
+
+test "a batch that lost a whole page is reported" {
+  bits = bits_of(pages.parse("urgent 15\nurgent 10 Drill"))
+  changed = bits[..1056] + bits[1088..]
+  expect statuses(changed) == [:bad_length, :ok]
+  expect found(changed)[0] == Finding { start: 576, end: 1088, status: :bad_length }
 }
 
 test "an unreadable sync word cuts a page off too" {
