@@ -21,6 +21,14 @@ expect_text() {
 printf 'routine 8 Drill\nurgent 1234567/1 Barn fire\n' > pages
 expect_exit 0 "$PROGRAM" encode pages
 expect_text out 'slot 7 address 1234567/1'
+mv out recording
+
+expect_exit 0 "$PROGRAM" decode recording
+expect_text out '2 pages heard, 2 ok'
+
+sed '/address 8/s/^00/11/' recording > damaged
+expect_exit 1 "$PROGRAM" decode damaged
+expect_text out 'no address  Drill'
 
 expect_exit 2 "$PROGRAM" encode missing
 expect_text err 'no such file or folder'

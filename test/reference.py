@@ -1,0 +1,73 @@
+#!/usr/bin/env python3
+"""Sends 20,000 pages through the built program. A POCSAG receiver that shares no code with it
+checks what it encodes, and then it has to decode that with a flipped bit in every word."""
+import os
+import random
+import re
+import subprocess
+
+SYNC, IDLE = 0x7CD215D8, 0x7A89C197
+
+
+def run(command, text):
+    return subprocess.run([os.environ["PROGRAM"], command], input=text, text=True,
+                          stdout=subprocess.PIPE, check=True).stdout
+
+
+def is_codeword(word):
+    rest = word >> 1
+    while rest.bit_length() > 10:
+        rest ^= 0x769 << (rest.bit_length() - 11)
+    return rest == 0 and bin(word).count("1") % 2 == 0
+
+
+def text_of(bits):
+    return "".join(chr(int(c[::-1], 2)) for c in re.findall(".{7}", bits)).rstrip("\0")
+
+
+def receive(words):
+    assert words[:18] == [0xAAAAAAAA] * 18 and len(words[18:]) % 17 == 0 and words[-1] == IDLE
+    pages, is_open = [], False
+    for index, word in enumerate(words[18:]):
+        assert is_codeword(word) and (word == SYNC) == (index % 17 == 0)
+        if word == IDLE:
+            is_open = False
+        elif word >> 31:
+            assert is_open
+            pages[-1][1] += f"{word:032b}"[1:21]
+        elif word != SYNC:
+            slot = (index % 17 - 1) // 2
+            pages.append([f"{(word >> 13) * 8 + slot}/{word >> 11 & 3}", ""])
+            is_open = True
+    return [(recipient, text_of(bits)) for recipient, bits in pages]
+
+
+def rows(table):
+    return [line.split() for line in table.split("\n\n")[0].splitlines()[1:]]
+
+
+rng = random.Random(1)
+
+
+def made_up_page():
+    text = "".join(chr(rng.randrange(33, 127)) for _ in range(rng.randrange(1, 80)))
+    return f"{rng.randrange(2_000_000)}/{rng.randrange(4)}", text
+
+
+urgent = [made_up_page() for _ in range(10_000)]
+routine = [made_up_page() for _ in range(9_999)] + [("2097151/3", "long" * 25_000)]
+lines = [f"urgent {to} {text}" for to, text in urgent]
+lines += [f"routine {to} {text}" for to, text in routine]
+rng.shuffle(lines)
+file = "\n".join(lines)
+
+words = [int(line[:32], 2) for line in run("encode", file).splitlines()]
+sent = receive(words)
+assert sorted(sent[:len(urgent)]) == sorted(urgent)
+assert sorted(sent[len(urgent):]) == sorted(routine)
+
+heard = rows(run("decode", "".join(f"{word ^ 1 << rng.randrange(32):032b}" for word in words)))
+assert [(row[4], row[-1]) for row in heard] == sent
+
+# The plan and the recording agree on each page's start, airtime and address.
+assert [row[:5] for row in rows(run("plan", file))] == [row[:5] for row in heard]
