@@ -27,6 +27,7 @@ Command is cli.Cli
 
 const damaged_code: u8 = 1
 const bad_input_code: u8 = 2
+const lost_output_code: u8 = 3
 
 type BadInput { message: Text }
 
@@ -89,7 +90,10 @@ fn run(command: Command) -> u8 {
 
 fn main() -> u8 {
   command = cli.read<Command>("firepager") catch e { return cli.report(e) }
-  run(command) catch BadInput(e) {
-    io.report(bad_input_code, "firepager: {system.unquoted_line(e.message)}")
+  run(command) catch e {
+    match e {
+      BadInput(bad) => io.report(bad_input_code, "firepager: {system.unquoted_line(bad.message)}")
+      io.Error(reason) => io.report(lost_output_code, "firepager: output was lost: {reason}")
+    }
   }
 }
