@@ -4,7 +4,7 @@ import ./pages { Page }
 import ./words { Slot, Word, batch_words, preamble_words, slot_at, slot_of }
 
 // The first position, from this one on, that's in the slot.
-pub fn next_in_slot(position: Size, slot: Slot) -> Size {
+fn next_in_slot(position: Size, slot: Slot) -> Size {
   claim position <= result < position + batch_words and slot_at(result) == slot
   claim every earlier in position..result { slot_at(earlier) != slot }
 
@@ -12,10 +12,12 @@ pub fn next_in_slot(position: Size, slot: Slot) -> Size {
   position + (2 * slot - position).floor_mod(batch_words)
 }
 
-// The position just past a page, if it goes out as soon as it can from this one on.
-pub fn end_of(page: Page, position: Size) -> Size {
-  next_in_slot(position, slot_of(page.address)) + page.word_count()
+pub fn start_of(page: Page, position: Size) -> Size {
+  next_in_slot(position, slot_of(page.address))
 }
+
+// The position just past a page, if it goes out as soon as it can from this one on.
+pub fn end_of(page: Page, position: Size) -> Size { start_of(page, position) + page.word_count() }
 
 pub data Layout {
   words: List<Word>,   // These fill whole batches, but for their sync words.
@@ -42,9 +44,11 @@ pub fn lay_out(pages: [Page]) -> Layout {
   claim result.starts.size == pages.size
   claim every index, page in pages { is_sent_at(result.words, result.starts[index], page) }
 
-  // The pages keep their order, and nothing else is sent but idle words.
+  // Each page goes as soon as it can after the one before, and nothing else is sent but idle words.
+  claim if pages.size > 0 { result.starts[0] == start_of(pages[0], 0) }
   claim every index in 1..pages.size {
-    result.starts[index - 1] + pages[index - 1].word_count() <= result.starts[index]
+    result.starts[index]
+      == start_of(pages[index], result.starts[index - 1] + pages[index - 1].word_count())
   }
 
   claim result.words.count(word => word != :idle) == pages.sum(page => page.word_count())
@@ -55,13 +59,15 @@ pub fn lay_out(pages: [Page]) -> Layout {
     invariant starts.size == done
     invariant every index in 0..done { is_sent_at(sent, starts[index], pages[index]) }
     invariant every index in 1..done {
-      starts[index - 1] + pages[index - 1].word_count() <= starts[index]
+      starts[index] == start_of(pages[index], starts[index - 1] + pages[index - 1].word_count())
     }
 
+    invariant done == 0 or starts[0] == start_of(pages[0], 0)
+    invariant done > 0 or sent.size == 0
     invariant done == 0 or starts[done - 1] + pages[done - 1].word_count() == sent.size
     invariant sent.count(word => word != :idle) == pages[..done].sum(each => each.word_count())
 
-    start = next_in_slot(sent.size, slot_of(page.address))
+    start = start_of(page, sent.size)
     sent.grow_to(start, :idle)
     sent.append(words_of(page))
     starts.push(start)

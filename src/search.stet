@@ -1,6 +1,6 @@
 // Looks for the order of some pages that ends soonest, and so has the fewest idle words between
 // them. It ignores their priorities. Pages for one address stay in the order given.
-import ./batches { end_of, next_in_slot }
+import ./batches { end_of, start_of }
 import ./pages { Page }
 import ./words { slot_of }
 
@@ -16,7 +16,7 @@ pub fn short_order(pages: [Page], start: Size, exact_limit: ExactLimit = 16) -> 
   var order = List<Size>(), position = start
   while pages.size - order.size > exact_limit {
     oldest = queues.filter_map(queue => queue.first())
-    next = oldest.min_by(index => next_in_slot(position, slot_of(pages[index].address)))
+    next = oldest.min_by(index => start_of(pages[index], position))
       else panic("every page that remains is in a queue")
     _ = queues[slot_of(pages[next].address)].pop_front()
     order.push(next)
