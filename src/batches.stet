@@ -56,13 +56,6 @@ pub fn lay_out(pages: [Page]) -> Layout {
 
   var sent = List<Word>(), starts = List<Size>()
   for done, page in pages {
-    invariant starts.size == done
-    invariant every index in 0..done { is_sent_at(sent, starts[index], pages[index]) }
-    invariant every index in 1..done {
-      starts[index] == start_of(pages[index], starts[index - 1] + pages[index - 1].word_count())
-    }
-
-    invariant done == 0 or starts[0] == start_of(pages[0], 0)
     invariant done > 0 or sent.size == 0
     invariant done == 0 or starts[done - 1] + pages[done - 1].word_count() == sent.size
     invariant sent.count(word => word != :idle) == pages[..done].sum(each => each.word_count())

@@ -111,7 +111,6 @@ fn payload_at(text: [u8], start: Size) -> Payload {
   claim every bit in 0..20 { has_bit32(result, bit) == text_bit(text, start + 19 - bit) }
 
   var payload: u32 = 0
-  proof zero_has_no_bits()
   for bit in 0..payload_bits {
     invariant every k in 0..20 {
       has_bit32(payload, k) == (k < bit and text_bit(text, start + 19 - k))
@@ -129,9 +128,7 @@ fn character_at(payloads: [Payload], start: Size) -> u32 {
   claim every bit in 0..7 { has_bit32(result, bit) == payload_bit(payloads, start + bit) }
 
   var character: u32 = 0
-  proof zero_has_no_bits()
   for bit in 0..character_bits {
-    invariant character < 128
     invariant every k in 0..7 {
       has_bit32(character, k) == (k < bit and payload_bit(payloads, start + k))
     }

@@ -53,7 +53,6 @@ pub fn repair(heard: u32) -> Reading? {
   for bit in 0..32 {
     invariant every tried in 0..bit { not is_codeword(flipped(heard, tried)) }
 
-    proof a_flip_is_one_bit(heard, bit)
     word = flipped(heard, bit)
     if is_codeword(word) { return Reading { data: word >> 11, is_repaired: true } }
   }
@@ -70,7 +69,6 @@ pub proof fn one_flip_is_corrected(data: Data, bit: Bit) {
 
   spec heard = flipped(protect(data), bit)
   a_flip_is_one_bit(protect(data), bit)
-  prove is_codeword(flipped(heard, bit))
   if repair(heard) is some(reading) { only_one_is_near(heard, data, reading.data) }
 }
 

@@ -33,8 +33,6 @@ pub fn split(bits: [Bit]) -> List<Span> {
 
   var spans = List<Span>(), at = 0
   while at < bits.size {
-    invariant 0 <= at <= bits.size and accounts_for(spans, bits, at)
-
     // Past the start, `at` is the end of a batch, where the next sync word is due.
     start = if at > 0 and resembles_sync(bits, at) { at } else { find_sync(bits, at) }
     add_gap(edit spans, bits, at, start)
@@ -160,8 +158,6 @@ fn add_gap(edit spans: List<Span>, bits: [Bit], from: Size, to: Size) {
 
   var start = from
   while start < to {
-    invariant start <= to and accounts_for(spans, bits, start)
-
     is_preamble = begins_alternating(bits[start..to])
     var end = min(start + word_bits, to)
     while end < to and begins_alternating(bits[end..to]) == is_preamble {

@@ -24,14 +24,7 @@ pub fn gather(spans: [Span]) -> List<Message> {
 
   var messages = List<Message>(), at = 0
   while at < spans.size {
-    invariant 0 <= at <= spans.size
     invariant every message in messages { is_faithful(message, spans) and message.end <= at }
-    invariant every index in 1..messages.size { messages[index - 1].end <= messages[index].first }
-    invariant every index in 0..at {
-      if spans[index].content is :address(_, _) | :text(_) {
-        any message in messages { message.first <= index < message.end }
-      }
-    }
 
     if spans[at].content is :address(_, _) | :text(_) {
       message = message_from(spans, at)

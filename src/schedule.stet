@@ -21,7 +21,6 @@ pub fn order(pages: [Page]) -> List<Page> {
   urgent = shortened(pages.filter(page => page.priority == :urgent), 0)
   routine = shortened(pages.filter(page => page.priority != :urgent), end_of_all(urgent, 0))
   proof finish_in_two_parts(urgent, routine)
-  proof finish_in_two_parts(written_urgent, written_routine)
   proof sooner_is_no_worse(written_routine, finish(urgent, 0), finish(written_urgent, 0))
   urgent + routine
 }
@@ -44,7 +43,6 @@ fn rearranged(pages: [Page], indexes: [Size]) -> List<Page> {
   var entries = List.filled_by(pages.size, index => (turns[index], pages[index]))
   spec written = entries
   entries.sort_by(entry => entry.0)
-  proof permutation_map(entries, written, entry => entry.1)
   prove identical(written.map(entry => entry.1), pages)
   entries.map(entry => entry.1)
 }

@@ -12,12 +12,4 @@ proof fn a_character_comes_back(payloads: [Payload], text: [u8], index: Int) {
   } by {
     prove (index * 7 + bit) / 7 == index and (index * 7 + bit) % 7 == bit
   }
-
-  same_bits_are_equal(character_at(payloads, index * 7), sent)
-}
-
-proof fn same_bits_are_equal(a: u32, b: u32) {
-  require a < 128, b < 128, every bit in 0..7 { has_bit32(a, bit) == has_bit32(b, bit) }
-
-  claim a == b by bits
 }

@@ -14,7 +14,7 @@ proof fn only_one_is_near(heard: u32, a: Data, b: Data) {
 
   the_code_is_linear(a, b)
   a_codeword_has_four_ones(a ^ b)
-  distances_add_up(protect(a), protect(b), heard)
+  distances_add_up(protect(a), protect(b), heard)  // These two differ in at most three.
 }
 
 proof fn the_code_is_linear(a: Data, b: Data) {
