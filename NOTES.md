@@ -5,6 +5,8 @@
   text. A "slot" in SPEC.md is a POCSAG frame, which has room for two codewords. Does the company
   have numeric-only pagers too? Their 4-bit digits aren't supported.
 - SPEC.md doesn't say what a recording is. Here it's a text file of 0s and 1s, and not audio.
+- SPEC.md lets pages be reordered, and doesn't say how far. Urgent pages for different addresses may
+  overtake each other. Pages for one address and priority don't, even where that would save air.
 
 ## Rules that must always hold
 1. Every address is sent in its own slot, where its pager is listening.
@@ -15,3 +17,18 @@
 5. Any single flipped bit in a codeword is corrected, and two are never mistaken for a good word.
 6. After an unreadable word, the text that follows is never put under the previous address.
 7. A page that may have lost its end is never shown as whole.
+
+## Other rules
+- Addresses 2007664 to 2007671 and 2045056 to 2045063 are refused, since their words could be taken
+  for the idle word or the sync word.
+- A file with a bad line, or with no pages, sends nothing. The first bad line is named.
+- In a file of pages, # begins a comment only at the start of a line. A priority may be in any case,
+  and the blanks around a text are dropped.
+- A transmission is 576 bits of preamble and then whole batches. It always ends with an idle word,
+  even if that takes another batch.
+- Priority isn't sent, so `decode` can't show it. It reads every function's text as 7-bit characters.
+- `decode` drops NUL, ETX and EOT from the end of a text, and shows other controls as pictures, like ␊.
+- A recording may hold several transmissions, and needs no preamble. Inverted bits aren't recognized.
+- A batch ends on time if a sync word with up to four flips comes next, or the recording ends there,
+  or its last word is idle and no readable word follows.
+- A page's REPAIRS counts its own words. The total also counts sync and idle words.
