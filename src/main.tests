@@ -121,3 +121,118 @@ test "a recording with no batch in it doesn't pass" with scenarios {
       == refusal("line 1: a recording has only 0s, 1s and # comments")
   })
 }
+
+const callout = "urgent 1200000/1 Engine 2 respond\n"
+const cancellation = "urgent 1200003/1 Cancel, stand down\n"
+
+// Encodes the pages, and puts other words on some of the recording's lines.
+fn overwritten(file: Str, changes: [(Size, u32)]) -> Text {
+  var lines = run_command("encode", input: file).stdout.lines().map(line => "{line}")
+  for (line, word) in changes { lines[line] = word.to_radix(2, 32) }
+  lines.join("\n")
+}
+
+test "a dropout over an address doesn't join two pages" with scenarios {
+  expected = """
+       START   AIRTIME  ADDRESS    REPAIRS  STATUS      TEXT
+    506.7 ms  186.7 ms  1200000/1        0  cut off     Engine 2 respond
+    693.3 ms   26.7 ms  ?                0  unreadable
+    720.0 ms  186.7 ms  ?                0  no address  Cancel, stand down
+
+    1 page heard, 0 ok, in 933.3 ms at 1200 baud.
+    0 bits repaired, 1 word unreadable.
+
+    """
+  with_tool(() => {
+    input = overwritten(callout + cancellation, [(26, 0xFFFF_FFFF)])
+    expect run_command("decode", input: input) == CommandResult { exit_code: 1, stdout: expected }
+  })
+}
+
+test "a dropout in a text doesn't begin a page" with scenarios {
+  expected = """
+        START   AIRTIME  ADDRESS    REPAIRS  STATUS      TEXT
+     826.7 ms  160.0 ms  1200006/1        0  cut off     Chimney fir
+     986.7 ms   26.7 ms  ?                0  unreadable
+    1013.3 ms  106.7 ms  ?                0  no address  4 Mill Rd
+
+    1 page heard, 0 ok, in 1386.7 ms at 1200 baud.
+    0 bits repaired, 1 word unreadable.
+
+    """
+  with_tool(() => {
+    input = overwritten("urgent 1200006/1 Chimney fire, 14 Mill Rd", [(37, 0)])
+    expect run_command("decode", input: input) == CommandResult { exit_code: 1, stdout: expected }
+  })
+}
+
+test "a dropout with a flipped bit isn't repaired" with scenarios {
+  expected = """
+       START   AIRTIME  ADDRESS    REPAIRS  STATUS      TEXT
+    506.7 ms  106.7 ms  1200000/1        1  cut off     Engine 2
+    613.3 ms   26.7 ms  ?                0  unreadable
+    640.0 ms   53.3 ms  ?                0  no address  pond
+    693.3 ms  213.3 ms  1200003/1        0  cut off     Cancel, stand down
+    906.7 ms   26.7 ms  ?                0  unreadable
+
+    2 pages heard, 0 ok, in 933.3 ms at 1200 baud.
+    1 bit repaired, 2 words unreadable.
+
+    """
+  with_tool(() => {
+    // Line 20 keeps its own word, with one flip.
+    input =
+      overwritten(callout + cancellation, [(20, 0xD177_CCAE), (23, 0x7FFF_FFFF), (34, 1 << 20)])
+    expect run_command("decode", input: input) == CommandResult { exit_code: 1, stdout: expected }
+  })
+}
+
+test "a dropout among idle words is listed, and spares the page" with scenarios {
+  expected = """
+       START   AIRTIME  ADDRESS    REPAIRS  STATUS      TEXT
+    506.7 ms  186.7 ms  1200000/1        0  ok          Engine 2 respond
+    773.3 ms   26.7 ms  ?                0  unreadable
+    800.0 ms   26.7 ms  ?                0  unreadable
+    853.3 ms   26.7 ms  ?                0  unreadable
+
+    1 page heard, 1 ok, in 933.3 ms at 1200 baud.
+    0 bits repaired, 3 words unreadable.
+
+    """
+  with_tool(() => {
+    input = overwritten(callout, [(29, 0), (30, 0), (32, 0xFFFF_FFFF)])
+    expect run_command("decode", input: input) == CommandResult { exit_code: 1, stdout: expected }
+  })
+}
+
+test "a dropout after a transmission leaves its pages ok" with scenarios {
+  expected = """
+       START   AIRTIME  ADDRESS    REPAIRS  STATUS   TEXT
+    506.7 ms  186.7 ms  1200000/1        0  ok       Engine 2 respond
+    933.3 ms   53.3 ms  ?                0  no sync
+
+    1 page heard, 1 ok, in 986.7 ms at 1200 baud.
+    0 bits repaired, 0 words unreadable.
+
+    """
+  with_tool(() => {
+    input = run_command("encode", input: callout).stdout + each("0", "1").repeat(64)
+    expect run_command("decode", input: input) == CommandResult { exit_code: 1, stdout: expected }
+  })
+}
+
+test "words that are mostly 0s or mostly 1s are still repaired" with scenarios {
+  expected = """
+       START   AIRTIME  ADDRESS  REPAIRS  STATUS  TEXT
+    506.7 ms  133.3 ms  8/0            2  ok      ~~~~~~???
+
+    1 page heard, 1 ok, in 933.3 ms at 1200 baud.
+    2 bits repaired, 0 words unreadable.
+
+    """
+  with_tool(() => {
+    // These are the words that were sent, each with one flip.
+    input = overwritten("urgent 8/0 ~~~~~~???", [(19, 0x0000_06EC), (20, 0xBF7E_F909)])
+    expect run_command("decode", input: input) == CommandResult { stdout: expected }
+  })
+}
