@@ -1,6 +1,6 @@
 import ./pages
 import ./recording { Bit }
-import ./samples { Sample, bits_of, pages_of }
+import ./samples { Dropout, Sample, bits_of, pages_of, with_dropouts }
 
 type Few = List<Sample> where it.size <= 8
 type Slip = Int where 1 <= it <= 100
@@ -47,5 +47,18 @@ test "after bits are lost or repeated, a page that's ok is one that was sent" (
     expect sent.any(
       page => finding.recipient == (page.address, page.function) and finding.text == page.text
     )
+  }
+}
+
+// With two flips, it's the check bits that make a word unreadable.
+test "a dropout has the same effect as any other unreadable word" (
+  samples: Few,
+  dropouts: List<Dropout>,
+) {
+  once = bits_of(pages_of(samples))
+  bits = once + once
+  expected = found(with_dropouts(bits, dropouts, flips: 2))
+  for flips in [0, 1] {
+    expect found(with_dropouts(bits, dropouts, flips)) == expected
   }
 }

@@ -55,6 +55,10 @@ spec fn accounts_for(spans: [Span], bits: [Bit], end: Int) -> Bool {
 spec fn is_true_to(span: Span, bits: [Bit]) -> Bool {
   if span.content is :preamble | :noise { return true }
   if span.end != span.start + 32 { return false }
+  if has_dropout_at(bits, span.start) {
+    return span.content == :unreadable and not span.is_repaired
+  }
+
   (word, is_repaired) = read_word(bits, span.start) else return span.content == :unreadable
   span.is_repaired == is_repaired and match word {
     :sync => span.content == :sync
@@ -65,18 +69,36 @@ spec fn is_true_to(span: Span, bits: [Bit]) -> Bool {
   }
 }
 
+// The 32 bits from `start` on are all 0s or all 1s, or one flip from either.
+pub spec fn has_dropout_at(bits: [Bit], start: Size) -> Bool {
+  if start + 32 > bits.size { return false }
+  ones = bits[start..start + 32].count(bit => bit == 1)
+  ones <= 1 or ones >= 31
+}
+
 // Returns none if the recording ends first.
 fn word_at(bits: [Bit], at: Size) -> u32? {
   claim (result is none) == (at + word_bits > bits.size)
+  claim if result is some(word) {
+    word.count_ones() == bits[at..at + 32].count(bit => bit == 1)
+  }
 
   if at > bits.size - word_bits { return none }
   var word: u32 = 0
-  for bit in bits[at..at + word_bits] { word = (word << 1) | bit }
+  for done, bit in bits[at..at + word_bits] {
+    invariant Int(word) < 1 << done
+    invariant word.count_ones() == bits[at..at + done].count(each => each == 1)
+
+    word = (word << 1) | bit
+  }
+
   word
 }
 
 // Returns a readable word, and whether it had to be repaired.
 fn read_word(bits: [Bit], at: Size) -> (Word, Bool)? {
+  claim if has_dropout_at(bits, at) { result is none }
+
   reading = try repair(try word_at(bits, at))
   (Word.from_data(reading.data), reading.is_repaired)
 }

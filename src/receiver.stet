@@ -1,5 +1,6 @@
 // Gathers the words of a recording into messages, and decides whose text is whose.
 import ./framing { Span }
+import ./recording { Bit }
 import ./words { Address, Function, Payload }
 
 pub data Message {
@@ -42,6 +43,16 @@ pub fn gather(spans: [Span]) -> List<Message> {
 // called whole when it stops at one.
 pub proof fn nothing_crosses_an_unreadable_word(spans: [Span], lost: Size) {
   require lost < spans.size, spans[lost].content is :unreadable | :noise
+
+  claim every message in gather(spans) {
+    message.first > lost or message.end < lost or message.end == lost and not message.is_whole
+  }
+}
+
+// The same goes for a word that was lost to a dropout, in any recording.
+pub proof fn nothing_crosses_a_dropout(bits: [Bit], spans: [Span], lost: Size) {
+  require spans == framing.split(bits)
+  require lost < spans.size, framing.has_dropout_at(bits, spans[lost].start)
 
   claim every message in gather(spans) {
     message.first > lost or message.end < lost or message.end == lost and not message.is_whole

@@ -1,7 +1,7 @@
 import ./characters
-import ./pages
+import ./pages { Page }
 import ./recording { Bit }
-import ./samples { Sample, bits_of, pages_of }
+import ./samples { Dropout, Sample, bits_of, pages_of, with_dropouts }
 
 type Few = List<Sample> where it.size <= 8
 type Place = Int where 0 <= it < 32
@@ -50,6 +50,17 @@ test "a recording that ends within a page doesn't end the page" {
   expect heard(bits[..576 + 544]).map(message => message.is_whole) == [false]
 }
 
+fn expect_only_own_text(sent: [Page], bits: [Bit]) {
+  for message in heard(bits) {
+    recipient = message.recipient else continue
+    texts = sent
+      .filter(page => recipient == (page.address, page.function))
+      .map(page => characters.pack(page.text))
+    expect texts.any(text => text.first_items(message.payloads.size) == message.payloads)
+    if message.is_whole { expect texts.has(message.payloads) }
+  }
+}
+
 test "whatever words are lost, an address gets only its own text" (
   samples: Few,
   losses: List<(u8, Place)>,
@@ -61,12 +72,15 @@ test "whatever words are lost, an address gets only its own text" (
     bits[word * 32 + (place + 11) % 32] ^= 1
   }
 
-  for message in heard(bits) {
-    recipient = message.recipient else continue
-    texts = sent
-      .filter(page => recipient == (page.address, page.function))
-      .map(page => characters.pack(page.text))
-    expect texts.any(text => text.first_items(message.payloads.size) == message.payloads)
-    if message.is_whole { expect texts.has(message.payloads) }
+  expect_only_own_text(sent, bits)
+}
+
+test "wherever the signal drops out, an address gets only its own text" (
+  samples: Few,
+  dropouts: List<Dropout>,
+) {
+  sent = pages_of(samples)
+  for flips in [0, 1] {
+    expect_only_own_text(sent, with_dropouts(bits_of(sent), dropouts, flips))
   }
 }

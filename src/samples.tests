@@ -31,3 +31,21 @@ pub fn bits_of(sent: [Page]) -> List<Bit> {
 
   bits
 }
+
+type Run = Int where 1 <= it <= 3
+
+// A run of whole words that are stuck at one level.
+pub data Dropout { first_word: u8, words: Run, level: Bit, first_flip: u8 }
+
+// Each word that drops out also has this many of its bits flipped.
+pub fn with_dropouts(take bits: List<Bit>, dropouts: [Dropout], flips: Int) -> List<Bit> {
+  for dropout in dropouts {
+    start = Int(dropout.first_word) * 32 % bits.size
+    for at in start..min(start + dropout.words * 32, bits.size) {
+      is_flipped = (at - dropout.first_flip).floor_mod(32) < flips
+      bits[at] = if is_flipped { 1 - dropout.level } else { dropout.level }
+    }
+  }
+
+  bits
+}
