@@ -14,9 +14,12 @@
 3. Every page goes out exactly once, with its own text, unchanged.
 4. A pager gets its pages of one priority in the order they were written, so "cancel" never
    overtakes the callout that it cancels.
-5. Any single flipped bit in a codeword is corrected, and two are never mistaken for a good word.
+5. Every word that `encode` can send is read rightly with any one bit flipped, and two flips are
+   never mistaken for a good word.
 6. After an unreadable word, the text that follows is never put under the previous address.
 7. A page that may have lost its end is never shown as whole.
+8. A word lost to a dropout is never shown as an address or as text, and the text after it never
+   goes to the address before it.
 
 ## Other rules
 - Addresses 2007664 to 2007671 and 2045056 to 2045063 are refused, since their words could be taken
@@ -30,5 +33,5 @@
 - `decode` drops NUL, ETX and EOT from the end of a text, and shows other controls as pictures, like ␊.
 - A recording may hold several transmissions, and needs no preamble. Inverted bits aren't recognized.
 - A batch ends on time if a sync word with up to four flips comes next, or the recording ends there,
-  or its last word is idle and no readable word follows.
+  or its last word is idle and no readable word follows. A dropout isn't a readable word.
 - A page's REPAIRS counts its own words. The total also counts sync and idle words.

@@ -8,7 +8,7 @@ Build it with `stet build -o tmp/firepager`. Each command reads a file, or else 
 
 ## Plan
 Write a page on each line, as in [examples/tuesday.txt](examples/tuesday.txt): `urgent` or `routine`,
-an address from 0 to 2097151, and text in printable ASCII, or none for just a tone. An address may
+an address from 8 to 2097151, and text in printable ASCII, or none for just a tone. An address may
 end with a function from `/0` to `/3` (the default), by which many pagers choose their tone.
 
     $ tmp/firepager plan examples/tuesday.txt
@@ -57,6 +57,14 @@ another.
 The exit code is 1 if any line isn't `ok` or no batch is found, 2 for bad input, and 3 if the output
 couldn't be written. Five or more flips in one word can look like another word, and the loss of
 exactly a batch's worth of bits leaves no trace. POCSAG has no way to show either.
+
+### Dropouts
+When the signal drops out, a recording has a stretch of only 0s or only 1s. So a word that's all 0s
+or all 1s, or one flip from either, isn't readable. In a batch it's `unreadable` like any other, and
+never counts as a repair. After a finished transmission it's `no sync`, and the pages stay `ok`.
+Addresses 0 to 7 could be taken for a dropout, so `plan` and `encode` refuse them, with any function.
+
+A word that a dropout covers only in part can still look like another word.
 
 ## What's proved
 - The schedule has every page exactly once, and no routine page ahead of an urgent one. Reordering

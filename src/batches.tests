@@ -24,11 +24,11 @@ test "a slot that has passed comes round in the next batch" {
 }
 
 test "text runs on into the next batch" {
-  expect picture("urgent 7 Barn fire") == "..............At" + "ttt............."
+  expect picture("urgent 15 Barn fire") == "..............At" + "ttt............."
 }
 
 test "text that fills its batch is ended by an idle batch" {
-  expect picture("urgent 7 Go") == "..............At" + "................"
+  expect picture("urgent 15 Go") == "..............At" + "................"
 }
 
 test "a pager that listens only in its slot hears each of its pages" (samples: List<Sample>) {

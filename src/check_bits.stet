@@ -79,3 +79,14 @@ pub proof fn two_flips_are_unreadable(data: Data, heard: u32) {
 
   if repair(heard) is some(reading) { only_one_is_near(heard, data, reading.data) }
 }
+
+// A word of all 0s is a codeword, and so is one of all 1s, so no other is within a flip of either.
+pub proof fn all_0s_and_all_1s_stand_alone(heard: u32, data: Data) {
+  require distance(protect(data), heard) <= 1
+
+  claim if heard.count_ones() <= 1 { data == 0 }
+  claim if heard.count_ones() >= 31 { data == 0x1F_FFFF }
+
+  if heard.count_ones() <= 1 { only_one_is_near(heard, 0, data) }
+  if heard.count_ones() >= 31 { only_one_is_near(heard, 0x1F_FFFF, data) }
+}

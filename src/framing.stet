@@ -1,5 +1,5 @@
 // Finds the batches in a stream of bits, and reads their words.
-import ./check_bits { distance, repair }
+import ./check_bits { distance }
 import ./recording { Bit }
 import ./words { Address, Function, Payload, Word, batch_words, word_bits }
 
@@ -99,8 +99,7 @@ fn word_at(bits: [Bit], at: Size) -> u32? {
 fn read_word(bits: [Bit], at: Size) -> (Word, Bool)? {
   claim if has_dropout_at(bits, at) { result is none }
 
-  reading = try repair(try word_at(bits, at))
-  (Word.from_data(reading.data), reading.is_repaired)
+  words.read(try word_at(bits, at))
 }
 
 fn resembles_sync(bits: [Bit], at: Size, flips: Int = sync_tolerance) -> Bool {

@@ -236,3 +236,11 @@ test "words that are mostly 0s or mostly 1s are still repaired" with scenarios {
     expect run_command("decode", input: input) == CommandResult { stdout: expected }
   })
 }
+
+test "addresses that could be taken for a dropout are refused" with scenarios {
+  input = "urgent 8/0 Barn fire\nroutine {each(0, 7)}{each("", "/0", "/1", "/2", "/3")} Drill\n"
+  with_tool(() => {
+    expect run_command(each("plan", "encode"), input: input)
+      == refusal("line 2: addresses 0 to 7 are reserved, since they could be taken for a dropout")
+  })
+}

@@ -25,6 +25,7 @@ pub table Problem  | message: Str {
   bad_priority     | "a page begins with urgent or routine"
   bad_address      | "the address has to be a number from 0 to 2097151"
   reserved_address | "that address is reserved for the sync or idle word"
+  dropout_address  | "addresses 0 to 7 are reserved, since they could be taken for a dropout"
   bad_function     | "the function after the / has to be 0, 1, 2 or 3"
   bad_text         | "the text has to be printable ASCII, with no tabs, accents or curly quotes"
 }
@@ -42,6 +43,7 @@ fn cut_word(line: [u8]) -> ([u8], [u8]) {
 fn parse_address(digits: [u8]) -> PagerAddress {
   number = digits.parse_digits(10) else fail Problem.bad_address
   address = Address.of(number) else fail Problem.bad_address
+  if words.resembles_dropout(address) { fail Problem.dropout_address }
   PagerAddress.of(address) else fail Problem.reserved_address
 }
 

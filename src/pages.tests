@@ -6,7 +6,7 @@ test "a file has pages, comments and blank lines" {
 }
 
 test "the lowest and highest addresses are accepted" {
-  expect parse("urgent 0\nurgent 2097151").map(page => Int(page.address)) == [0, 2097151]
+  expect parse("urgent 8\nurgent 2097151").map(page => Int(page.address)) == [8, 2097151]
 }
 
 table Mistake   | line: Str                             | problem: Problem {
@@ -18,6 +18,7 @@ table Mistake   | line: Str                             | problem: Problem {
   huge          | "urgent 99999999999999999999999 Fire" | :bad_address
   idle_address  | "urgent 2007664 Fire"                 | :reserved_address
   sync_address  | "urgent 2045063/2 Fire"               | :reserved_address
+  zero_address  | "urgent 0 Fire"                       | :dropout_address
   no_function   | "urgent 12/ Fire"                     | :bad_function
   high_function | "urgent 12/4 Fire"                    | :bad_function
   accent        | "urgent 12 Café fire"                 | :bad_text
@@ -26,7 +27,7 @@ table Mistake   | line: Str                             | problem: Problem {
 
 test "a mistake is reported with its line" {
   mistake = each(Mistake.all)
-  _ = parse("routine 1 Drill\n\n{mistake.line}\n") catch e {
+  _ = parse("routine 9 Drill\n\n{mistake.line}\n") catch e {
     expect e == BadLine { number: 3, problem: mistake.problem }
     return
   }
@@ -36,7 +37,7 @@ test "a mistake is reported with its line" {
 
 test "any bytes as text are kept exactly, or refused" (bytes: List<u8>) {
   text = concat(["<", bytes.filter(byte => byte != '\n'), ">"])
-  file = concat(["urgent 5 ", text])
+  file = concat(["urgent 13 ", text])
   if text.all(byte => 32 <= byte <= 126) {
     expect parse(file)[0].text.bytes == text
   } else {

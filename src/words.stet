@@ -36,9 +36,12 @@ pub fn slot_at(position: Int) -> Slot {
 // The pager that answers to a prefix in a slot.
 pub fn address_in(slot: Slot, prefix: Prefix) -> Address { prefix * 8 + slot }
 
-// These addresses share their prefix with the sync word or the idle word.
+// These addresses share their prefix with the word of all 0s.
+pub fn resembles_dropout(address: Address) -> Bool { address / 8 == 0 }
+
+// These addresses share their prefix with a dropout, the sync word or the idle word.
 pub fn is_reserved(address: Address) -> Bool {
-  address / 8 == sync_data / 4 or address / 8 == idle_data / 4
+  resembles_dropout(address) or address / 8 == sync_data / 4 or address / 8 == idle_data / 4
 }
 
 pub fn Word.of_address(address: Address, function: Function) -> Word {
@@ -69,11 +72,30 @@ pub fn Word.from_data(data: Data) -> Word {
 
 pub fn Word.codeword(self) -> u32 { check_bits.protect(@data()) }
 
+// A lost signal leaves only 0s or only 1s. Both are codewords, so the check bits don't show it.
+fn is_dropout(data: Data) -> Bool { data == 0 or data == (1 << 21) - 1 }
+
+// Returns a readable word, and whether it had to be repaired.
+pub fn read(heard: u32) -> (Word, Bool)? {
+  claim if heard.count_ones() <= 1 or heard.count_ones() >= 31 { result is none }
+
+  reading = try check_bits.repair(heard)
+  proof check_bits.all_0s_and_all_1s_stand_alone(heard, reading.data)
+  if is_dropout(reading.data) { return none }
+  (Word.from_data(reading.data), reading.is_repaired)
+}
+
+// It can't be taken for another word, or for a dropout.
+pub spec fn is_distinct(word: Word) -> Bool {
+  Word.from_data(word.data()) == word and not is_dropout(word.data())
+}
+
 pub proof fn a_word_survives_any_single_flip(word: Word, bit: check_bits.Bit) {
-  require if word is :address(prefix, _) { not is_reserved(prefix * 8) }
+  require is_distinct(word)
 
-  claim check_bits.repair(check_bits.flipped(word.codeword(), bit)) is some(reading)
-    and Word.from_data(reading.data) == word
+  claim read(word.codeword()) == (word, false)
+  claim read(check_bits.flipped(word.codeword(), bit)) == (word, true)
 
+  check_bits.a_clean_word_is_read(word.data())
   check_bits.one_flip_is_corrected(word.data(), bit)
 }

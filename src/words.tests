@@ -12,10 +12,20 @@ test "a text word has a 1, and its payload" {
   expect Word.text(0xABCDE).codeword() >> 11 == 0x1ABCDE
 }
 
-test "sixteen addresses are reserved" {
+test "the sync and idle words each reserve eight addresses" {
   first = each(2007664, 2045056)
   offset = each(-1..=8)
   expect is_reserved(first + offset) == (0 <= offset < 8)
+}
+
+test "the lowest eight addresses are reserved" {
+  address = each(0..=8)
+  expect is_reserved(address) == (address < 8)
+}
+
+test "another sender's word for one of those is read, unless it's all 0s" {
+  word = Word.of_address(0, each(1, 2, 3))
+  expect read(word.codeword()) == (word, false)
 }
 
 test "each slot has two positions in every batch" {

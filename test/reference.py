@@ -51,7 +51,7 @@ rng = random.Random(1)
 
 def made_up_page():
     text = "".join(chr(rng.randrange(33, 127)) for _ in range(rng.randrange(1, 80)))
-    return f"{rng.randrange(2_000_000)}/{rng.randrange(4)}", text
+    return f"{rng.randrange(8, 2_000_000)}/{rng.randrange(4)}", text
 
 
 urgent = [made_up_page() for _ in range(10_000)]
