@@ -72,11 +72,14 @@ A word that a dropout covers only in part can still look like another word.
 - Each page is laid out in that order, with its address in its own slot, as soon as that comes round,
   and all of its text right behind. The rest is idle words, and each batch is led by a sync word.
 - Packed text unpacks to the same characters, and at most two NULs.
-- Any one flipped bit in any codeword is corrected, and any two make it unreadable.
+- Every word that can be laid out in a batch is read rightly, with or without any one bit flipped, so
+  none is taken for a dropout. Any two flips make it unreadable.
 - The decoder accounts for every bit as a word, preamble or noise, and each address or text word that
   it finds goes into exactly one message.
 - An address is given only the text words that follow it with no break. Nothing after an unreadable
   word is given to the address before it, and a page that stops at one is never `ok`.
+- A word in a batch that's all 0s or all 1s, or one flip from either, is unreadable and isn't a
+  repair. It's never an address or text, and nothing after it is given to the address before it.
 
 These cover calls that return. Indexes and arithmetic that the compiler can't prove safe are checked
 at run time.
@@ -86,6 +89,7 @@ at run time.
 - With up to 16 pages of each priority, the search is exact, so no allowed order has fewer idle words.
   That's compared with trying every order of up to six. Longer lists may not get the best order.
 - Finding the batches in a recording, working out an address from its slot, and noticing slipped bits.
+- That a dropout after a transmission leaves its pages `ok`.
 - Reading and writing both kinds of file, the commands that join the proved parts, the tables, and
   the airtimes. A separate receiver in test/reference.py checks 20,000 pages. No real pager has been
   tried.

@@ -1,5 +1,6 @@
 // Lays pages out in batches, in the order given, with each address in its own slot.
 import ./characters
+import ./check_bits { Bit, flipped }
 import ./pages { Page }
 import ./words { Slot, Word, batch_words, preamble_words, slot_at, slot_of }
 
@@ -35,7 +36,9 @@ spec fn is_sent_at(sent: [Word], start: Size, page: Page) -> Bool {
 
 fn words_of(page: Page) -> List<Word> {
   claim result.size == page.word_count()
+  claim every word in result { words.is_distinct(word) }
 
+  proof characters.no_payload_is_all_1s(page.text)
   var sent: List<Word> = [Word.of_address(page.address, page.function)]
   sent + characters.pack(page.text).map(payload => Word.text(payload))
 }
@@ -53,6 +56,7 @@ pub fn lay_out(pages: [Page]) -> Layout {
 
   claim result.words.count(word => word != :idle) == pages.sum(page => page.word_count())
   claim result.words.size % batch_words == 0 and result.words.last() == :idle
+  claim every word in result.words { words.is_distinct(word) }
 
   var sent = List<Word>(), starts = List<Size>()
   for done, page in pages {
@@ -99,4 +103,13 @@ fn word_on_air(sent: [Word], index: Size) -> u32 {
   offset = (index - preamble_words) % (batch_words + 1)
   word = if offset == 0 { Word.sync } else { sent[batch * batch_words + offset - 1] }
   word.codeword()
+}
+
+pub proof fn every_word_sent_survives_a_flip(pages: [Page], word: Word, bit: Bit) {
+  require word == :sync or lay_out(pages).words.has(word)
+
+  claim words.read(word.codeword()) == (word, false)
+  claim words.read(flipped(word.codeword(), bit)) == (word, true)
+
+  words.a_word_survives_any_single_flip(word, bit)
 }

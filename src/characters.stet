@@ -73,6 +73,15 @@ pub proof fn unpacking_undoes_packing(text: [u8]) {
   }
 }
 
+// Each payload has room for a whole character, and only DEL is all 1s.
+pub proof fn no_payload_is_all_1s(text: [u8]) {
+  require every character in text { character < 0x7F }
+
+  claim every index, payload in pack(text) { payload != 0xF_FFFF } by {
+    a_payload_has_a_0(pack(text), text, index)
+  }
+}
+
 spec fn carries(payloads: [Payload], text: [u8]) -> Bool {
   every at in 0..payloads.size * payload_bits {
     has_bit32(payloads[at / 20], 19 - at % 20)

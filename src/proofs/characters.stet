@@ -13,3 +13,23 @@ proof fn a_character_comes_back(payloads: [Payload], text: [u8], index: Int) {
     prove (index * 7 + bit) / 7 == index and (index * 7 + bit) % 7 == bit
   }
 }
+
+proof fn a_payload_has_a_0(payloads: [Payload], text: [u8], index: Int) {
+  require carries(payloads, text), every character in text { character < 0x7F }
+  require 0 <= index < payloads.size
+
+  claim payloads[index] != 0xF_FFFF
+
+  spec first_whole = (index * 20).ceil_div(7)
+  spec bit = a_0_bit(text.get(first_whole) else 0)
+  spec at = first_whole * 7 + bit
+  prove at / 7 == first_whole and at % 7 == bit and at / 20 == index
+  prove not has_bit32(payloads[at / 20], 19 - at % 20)
+}
+
+spec fn a_0_bit(character: u8) -> Int {
+  claim 0 <= result < 7
+  claim if character < 0x7F { not has_bit32(character, result) }
+
+  min((~character).trailing_zeros(), 6)
+}
