@@ -86,7 +86,6 @@ fn word_at(bits: [Bit], at: Size) -> u32? {
   if at > bits.size - word_bits { return none }
   var word: u32 = 0
   for done, bit in bits[at..at + word_bits] {
-    invariant Int(word) < 1 << done
     invariant word.count_ones() == bits[at..at + done].count(each => each == 1)
 
     word = (word << 1) | bit

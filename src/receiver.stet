@@ -25,6 +25,7 @@ pub fn gather(spans: [Span]) -> List<Message> {
 
   var messages = List<Message>(), at = 0
   while at < spans.size {
+    // The messages so far are behind `at`, so the next can't overlap them.
     invariant every message in messages { is_faithful(message, spans) and message.end <= at }
 
     if spans[at].content is :address(_, _) | :text(_) {

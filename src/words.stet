@@ -96,6 +96,5 @@ pub proof fn a_word_survives_any_single_flip(word: Word, bit: check_bits.Bit) {
   claim read(word.codeword()) == (word, false)
   claim read(check_bits.flipped(word.codeword(), bit)) == (word, true)
 
-  check_bits.a_clean_word_is_read(word.data())
   check_bits.one_flip_is_corrected(word.data(), bit)
 }
