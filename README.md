@@ -88,7 +88,8 @@ at run time.
 - A pager's pages of one priority keep their written order.
 - With up to 16 pages of each priority, the search is exact, so no allowed order has fewer idle words.
   That's compared with trying every order of up to six. Longer lists may not get the best order.
-- Finding the batches in a recording, working out an address from its slot, and noticing slipped bits.
+- Finding the batches and words in a recording, working out an address from its slot, and noticing
+  slipped bits.
 - That a dropout after a transmission leaves its pages `ok`.
 - Reading and writing both kinds of file, the commands that join the proved parts, the tables, and
   the airtimes. A separate receiver in test/reference.py checks 20,000 pages. No real pager has been

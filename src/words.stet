@@ -78,6 +78,7 @@ fn is_dropout(data: Data) -> Bool { data == 0 or data == (1 << 21) - 1 }
 // Returns a readable word, and whether it had to be repaired.
 pub fn read(heard: u32) -> (Word, Bool)? {
   claim if heard.count_ones() <= 1 or heard.count_ones() >= 31 { result is none }
+  claim if check_bits.repair(heard) is none { result is none }
 
   reading = try check_bits.repair(heard)
   proof check_bits.all_0s_and_all_1s_stand_alone(heard, reading.data)
