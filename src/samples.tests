@@ -1,25 +1,57 @@
-// Made-up pages for generated tests. They use few addresses, so that pages often share one.
+// Made-up pages for generated tests. Any page can be drawn, and pages often share an address.
 import ./batches
-import ./pages { Page, Priority }
+import ./pages { Page, PagerAddress, Priority }
 import ./recording { Bit }
 import ./words { Function }
 
-type Pager = Int where 0 <= it < 12
+// These are next to the reserved addresses, or have a word that's like a dropout or the preamble.
+const awkward_addresses = [
+  8, 15, 2007663, 2007672, 2045055, 2045064, 2097144, 2097151, 0x0A_AAAA, 0x15_5555,
+]
+
+// When they're repeated, these pack to mostly 0s, mostly 1s or alternating bits, or mean something
+// in a file of pages.
+const awkward_texts: List<Text> = [" ", "@", "~", "?", "U*", "*U", "#", "/0"]
+
+type Neighbor = Int where 0 <= it < 12
 type Length = Int where 0 <= it <= 60
+type Printable = u8 where ' ' <= it <= '~'
 
-pub data Sample { priority: Priority, pager: Pager, function: Function, length: Length }
+type Pager = neighbor(Neighbor) | same_as_earlier(u8) | awkward(u8) | anywhere(PagerAddress)
+type Wording = numbered(Length) | awkward(u8, Length) | anything(List<Printable>)
 
-// Each text begins with its page's number, to tell the pages apart.
+pub data Sample { priority: Priority, pager: Pager, function: Function, wording: Wording }
+
 pub fn pages_of(samples: [Sample]) -> List<Page> {
-  List.filled_by(samples.size, index => {
-    sample = samples[index]
-    Page {
+  var made = List<Page>()
+  for index, sample in samples {
+    made.push(Page {
       priority: sample.priority,
-      address: 1_234_560 + sample.pager,
+      address: address_of(sample.pager, made),
       function: sample.function,
-      text: "{index}:Barn-fire~".repeat(6).first_bytes(sample.length),
-    }
-  })
+      text: text_of(sample.wording, index),
+    })
+  }
+
+  made
+}
+
+fn address_of(pager: Pager, earlier: [Page]) -> PagerAddress {
+  match pager {
+    :neighbor(offset) => 1_234_560 + offset
+    :same_as_earlier(_) if earlier.is_empty() => 1_234_560
+    :same_as_earlier(choice) => earlier[Int(choice) % earlier.size].address
+    :awkward(choice) => awkward_addresses[Int(choice) % awkward_addresses.size]
+    :anywhere(address) => address
+  }
+}
+
+fn text_of(wording: Wording, number: Int) -> Text {
+  match wording {
+    :numbered(length) => "{number}:Barn-fire~".repeat(6).first_bytes(length)
+    :awkward(choice, times) => awkward_texts[Int(choice) % awkward_texts.size].repeat(times)
+    :anything(characters) => characters.map(character => u8(character)).utf8_lossy()
+  }
 }
 
 // The bits that go on the air for these pages, in the order given.
