@@ -19,11 +19,15 @@ pub type Content =
   | address(Address, Function)
   | text(Payload)
 
+// How many words behind its batch's sync word a word comes. The sync word's own place is 0.
+pub type Place = u8 where it <= batch_words
+
 // A stretch of the recording, from bit `start` up to `end`.
 pub data Span {
   start: Size,
   end: Size,
   content: Content,
+  place: Place? = none,  // This is none between batches.
   is_repaired: Bool = false,
   may_have_slipped: Bool = false,  // Its batch didn't end on time.
 }
@@ -53,8 +57,26 @@ spec fn accounts_for(spans: [Span], bits: [Bit], end: Int) -> Bool {
 }
 
 spec fn is_true_to(span: Span, bits: [Bit]) -> Bool {
-  if span.content is :preamble | :noise { return true }
-  if span.end != span.start + 32 { return false }
+  place = span.place else return span.content is :preamble | :noise
+  batch = span.start - 32 * place
+  span.end == span.start + 32
+    and batch >= 0
+    and resembles_sync(bits, batch)
+    and span.may_have_slipped == not is_on_time(bits, batch)
+    and is_read_rightly(span, place, bits)
+}
+
+// The batch at `start` has no second sync word. Then the recording ends, or another batch begins,
+// or its last word is idle and no readable word follows.
+pub spec fn is_on_time(bits: [Bit], start: Size) -> Bool {
+  end = start + 17 * 32
+  if end > bits.size { return false }
+  has_stopped = read_word(bits, end - 32) is some((:idle, _)) and read_word(bits, end) is none
+  (end == bits.size or resembles_sync(bits, end, flips: 4) or has_stopped)
+    and every place in 1..17 { not resembles_sync(bits, start + 32 * place, flips: 1) }
+}
+
+spec fn is_read_rightly(span: Span, place: Int, bits: [Bit]) -> Bool {
   if has_dropout_at(bits, span.start) {
     return span.content == :unreadable and not span.is_repaired
   }
@@ -63,8 +85,10 @@ spec fn is_true_to(span: Span, bits: [Bit]) -> Bool {
   span.is_repaired == is_repaired and match word {
     :sync => span.content == :sync
     :idle => span.content == :idle
-    :address(prefix, sent) =>
-      span.content is :address(address, function) and address / 8 == prefix and function == sent
+    :address(prefix, sent) => span.content is :address(address, function)
+      and function == sent
+      and address / 8 == prefix
+      and place - 2 * (address % 8) is 1 | 2  // These are the two places in its slot.
     :text(payload) => span.content == :text(payload)
   }
 }
@@ -110,6 +134,7 @@ fn find_sync(bits: [Bit], from: Size) -> Size {
   require from <= bits.size
 
   claim from <= result and (result == bits.size or result + word_bits <= bits.size)
+  claim result == bits.size or resembles_sync(bits, result, flips: 1)
 
   for at in from..bits.size {
     if resembles_sync(bits, at, flips: 1) { return at }
@@ -121,6 +146,8 @@ fn find_sync(bits: [Bit], from: Size) -> Size {
 // Check bits can't show that a bit was lost or gained, since a shifted codeword is often another
 // codeword. And a whole lost word moves addresses into other slots. Only the batch's length tells.
 fn ends_on_time(bits: [Bit], start: Size) -> Bool {
+  claim result == is_on_time(bits, start)
+
   end = start + batch_bits
   for at in start + word_bits..end by word_bits {
     if resembles_sync(bits, at, flips: 1) { return false }
@@ -135,33 +162,34 @@ fn ends_on_time(bits: [Bit], start: Size) -> Bool {
 // Reads the batch whose sync word is at `start`, and returns where its last word ends.
 fn add_batch(edit spans: List<Span>, bits: [Bit], start: Size) -> Size {
   require start + word_bits <= bits.size
-  proved require accounts_for(spans, bits, start)
+  proved require accounts_for(spans, bits, start) and resembles_sync(bits, start)
 
   claim start < result <= bits.size and accounts_for(spans, bits, result)
 
   may_have_slipped = not ends_on_time(bits, start)
   limit = if may_have_slipped { find_sync(bits, start + word_bits) } else { bits.size }
   count = min(limit - start, batch_bits) / word_bits
-  for index in 0..count {
-    invariant accounts_for(spans, bits, start + index * word_bits)
+  for place in 0..count {
+    invariant accounts_for(spans, bits, start + place * word_bits)
 
-    spans.push(word_span(bits, start + index * word_bits, index, may_have_slipped))
+    spans.push(word_span(bits, start + place * word_bits, u8(place), may_have_slipped))
   }
 
   start + count * word_bits
 }
 
-// `index` is the word's place in its batch, where the sync word's is 0.
-fn word_span(bits: [Bit], start: Size, index: Size, may_have_slipped: Bool) -> Span {
-  claim result.start == start and result.end == start + word_bits and is_true_to(result, bits)
+fn word_span(bits: [Bit], start: Size, place: Place, may_have_slipped: Bool) -> Span {
+  claim result.start == start and result.end == start + word_bits
+  claim result.place == place and result.may_have_slipped == may_have_slipped
+  claim is_read_rightly(result, place, bits)
 
-  span = Span { start, end: start + word_bits, content: :unreadable, may_have_slipped }
+  span = Span { start, end: start + word_bits, content: :unreadable, place, may_have_slipped }
   (word, is_repaired) = read_word(bits, start) else return span
   content: Content = match word {
     :sync => :sync
     :idle => :idle
     :address(prefix, function) =>
-      :address(words.address_in(words.slot_at(index - 1), prefix), function)
+      :address(words.address_in(words.slot_at(Int(place) - 1), prefix), function)
     :text(payload) => :text(payload)
   }
 

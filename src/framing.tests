@@ -1,5 +1,5 @@
 import ./pages
-import ./samples { bits_of }
+import ./samples { bits_of, bits_of_words }
 
 // The first sync word is at bit 576, and the second at 1120.
 fn two_batches() -> List<Bit> { bits_of(pages.parse("urgent 15 Barn fire")) }
@@ -26,7 +26,15 @@ fn with_flips(from: Size, count: Size) -> List<Bit> {
 }
 
 test "an address gets its lowest bits from its slot" {
-  expect split(two_batches())[16] == Span { start: 1056, end: 1088, content: :address(15, 3) }
+  expect split(two_batches())[16]
+    == Span { start: 1056, end: 1088, content: :address(15, 3), place: 15 }
+}
+
+test "one address word is for eight neighbors, by where it's heard" {
+  position = each(0..16)
+  var sent = List.filled(32, Word.idle)
+  sent[position] = Word.of_address(1_200_000, 1)
+  expect split(bits_of_words(sent))[2 + position].content == :address(1_200_000 + position / 2, 1)
 }
 
 test "no single flip, anywhere, changes what's read" {

@@ -2,7 +2,7 @@
 import ./batches
 import ./pages { Page, PagerAddress, Priority }
 import ./recording { Bit }
-import ./words { Function }
+import ./words { Function, Word }
 
 // These are next to the reserved addresses, or have a word that's like a dropout or the preamble.
 const awkward_addresses = [
@@ -55,9 +55,11 @@ fn text_of(wording: Wording, number: Int) -> Text {
 }
 
 // The bits that go on the air for these pages, in the order given.
-pub fn bits_of(sent: [Page]) -> List<Bit> {
+pub fn bits_of(sent: [Page]) -> List<Bit> { bits_of_words(batches.lay_out(sent).words) }
+
+pub fn bits_of_words(sent: [Word]) -> List<Bit> {
   var bits = List<Bit>()
-  for word in batches.transmission(batches.lay_out(sent).words) {
+  for word in batches.transmission(sent) {
     for shift in reverse 0..32 { bits.push(u8((word >> shift) & 1)) }
   }
 
