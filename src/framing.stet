@@ -37,6 +37,8 @@ pub fn split(bits: [Bit]) -> List<Span> {
 
   var spans = List<Span>(), at = 0
   while at < bits.size {
+    invariant accounts_for(spans, bits, at) and is_between_batches(spans)
+
     // Past the start, `at` is the end of a batch, where the next sync word is due.
     start = if at > 0 and resembles_sync(bits, at) { at } else { find_sync(bits, at) }
     add_gap(edit spans, bits, at, start)
@@ -47,23 +49,74 @@ pub fn split(bits: [Bit]) -> List<Span> {
   spans
 }
 
-// No bit before `end` is skipped, and each span that's said to be a word really reads as that word.
-spec fn accounts_for(spans: [Span], bits: [Bit], end: Int) -> Bool {
+// No bit before `end` is skipped, and each span is what it's said to be.
+pub spec fn accounts_for(spans: [Span], bits: [Bit], end: Int) -> Bool {
   if spans.size == 0 { return end == 0 }
   spans[0].start == 0
+    and (spans[0].place is none or resembles_sync(bits, 0, flips: 1))
     and spans[spans.size - 1].end == end
-    and every index in 1..spans.size { spans[index - 1].end == spans[index].start }
-    and every span in spans { span.start < span.end and is_true_to(span, bits) }
+    and every index in 1..spans.size { may_follow(spans[index - 1], spans[index], bits) }
+    and every span in spans {
+      span.start < span.end <= bits.size and is_true_to(span, bits)
+    }
+}
+
+// A batch's words are counted from its sync word, and go on until it ends.
+spec fn may_follow(earlier: Span, later: Span, bits: [Bit]) -> Bool {
+  earlier.end == later.start and match (earlier.place, later.place) {
+    (none, none) => earlier.content != later.content and (earlier.end - earlier.start) % 32 == 0
+    (none, some(place)) => place == 0 and resembles_sync(bits, later.start, flips: 1)
+    (some(place), some(next)) => next == place + 1 or next == 0 and ends_batch(earlier)
+    (some(_), none) => ends_batch(earlier) and not resembles_sync(bits, later.start, flips: 4)
+  }
+}
+
+spec fn ends_batch(span: Span) -> Bool {
+  span.place is some(place) and (place == 16 or span.may_have_slipped)
+}
+
+spec fn is_between_batches(spans: [Span]) -> Bool {
+  spans.size == 0 or ends_batch(spans[spans.size - 1])
 }
 
 spec fn is_true_to(span: Span, bits: [Bit]) -> Bool {
-  place = span.place else return span.content is :preamble | :noise
+  place = span.place else return is_gap(span, bits)
   batch = span.start - 32 * place
   span.end == span.start + 32
     and batch >= 0
-    and resembles_sync(bits, batch)
+    and resembles_sync(bits, batch, flips: 4)
+    and (place == 0 or not resembles_sync(bits, span.start, flips: 1))
     and span.may_have_slipped == not is_on_time(bits, batch)
     and is_read_rightly(span, place, bits)
+}
+
+// No readable sync word begins in it. Each word's length of it alternates if it's preamble, and
+// none does if it's noise.
+spec fn is_gap(span: Span, bits: [Bit]) -> Bool {
+  span.content is :preamble | :noise
+    and not (span.is_repaired or span.may_have_slipped)
+    and has_no_sync(bits, span.start, span.end)
+    and every at in span.start..span.end {
+      if (at - span.start) % 32 == 0 {
+        alternates(bits, at, min(at + 32, span.end)) == (span.content == :preamble)
+      }
+    }
+}
+
+spec fn has_no_sync(bits: [Bit], from: Size, to: Size) -> Bool {
+  every at in from..to { not resembles_sync(bits, at, flips: 1) }
+}
+
+spec fn alternates(bits: [Bit], from: Int, to: Int) -> Bool {
+  repeats_in(bits, from, to) * 8 <= to - from
+}
+
+// How many of these bits are the same as the one before.
+spec fn repeats_in(bits: [Bit], from: Int, to: Int) -> Int {
+  decreases to - from
+
+  if to <= from + 1 { return 0 }
+  repeats_in(bits, from, to - 1) + if bits.get(to - 1) == bits.get(to - 2) { 1 } else { 0 }
 }
 
 // The batch at `start` has no second sync word. Then the recording ends, or another batch begins,
@@ -135,6 +188,7 @@ fn find_sync(bits: [Bit], from: Size) -> Size {
 
   claim from <= result and (result == bits.size or result + word_bits <= bits.size)
   claim result == bits.size or resembles_sync(bits, result, flips: 1)
+  claim has_no_sync(bits, from, result)
 
   for at in from..bits.size {
     if resembles_sync(bits, at, flips: 1) { return at }
@@ -162,15 +216,27 @@ fn ends_on_time(bits: [Bit], start: Size) -> Bool {
 // Reads the batch whose sync word is at `start`, and returns where its last word ends.
 fn add_batch(edit spans: List<Span>, bits: [Bit], start: Size) -> Size {
   require start + word_bits <= bits.size
-  proved require accounts_for(spans, bits, start) and resembles_sync(bits, start)
+  proved require accounts_for(spans, bits, start)
+  proved require resembles_sync(bits, start, flips: 1)
+    or start > 0 and is_between_batches(spans) and resembles_sync(bits, start)
+  proved require is_between_batches(spans) or spans[spans.size - 1].place is none
 
   claim start < result <= bits.size and accounts_for(spans, bits, result)
+  claim is_between_batches(spans)
 
   may_have_slipped = not ends_on_time(bits, start)
   limit = if may_have_slipped { find_sync(bits, start + word_bits) } else { bits.size }
   count = min(limit - start, batch_bits) / word_bits
   for place in 0..count {
     invariant accounts_for(spans, bits, start + place * word_bits)
+    invariant if place == 0 {
+      spans == old spans
+    } else {
+      spans.last() is some(last)
+        and last.place is some(before)
+        and before == place - 1
+        and last.may_have_slipped == may_have_slipped
+    }
 
     spans.push(word_span(bits, start + place * word_bits, u8(place), may_have_slipped))
   }
@@ -200,30 +266,71 @@ fn word_span(bits: [Bit], start: Size, place: Place, may_have_slipped: Bool) -> 
 // that a long preamble can't hide a batch that lost its sync word.
 fn add_gap(edit spans: List<Span>, bits: [Bit], from: Size, to: Size) {
   require from <= to <= bits.size
-  proved require accounts_for(spans, bits, from)
+  proved require accounts_for(spans, bits, from) and is_between_batches(spans)
+  proved require has_no_sync(bits, from, to)
+  proved require if 0 < from < to { not resembles_sync(bits, from) }
 
   claim accounts_for(spans, bits, to)
+  claim if from == to { spans == old spans } else { spans[spans.size - 1].place is none }
 
   var start = from
   while start < to {
-    is_preamble = begins_alternating(bits[start..to])
-    var end = min(start + word_bits, to)
-    while end < to and begins_alternating(bits[end..to]) == is_preamble {
-      end = min(end + word_bits, to)
+    invariant from <= start <= to and accounts_for(spans, bits, start)
+    invariant if start == from {
+      spans == old spans
+    } else {
+      spans.last() is some(last)
+        and last.place is none
+        and (start == to
+          or (last.end - last.start) % 32 == 0
+            and (last.content == :preamble) != alternates(bits, start, min(start + 32, to)))
     }
 
-    spans.push(Span { start, end, content: if is_preamble { :preamble } else { :noise } })
-    start = end
+    span = gap_span(bits, start, to)
+    spans.push(span)
+    start = span.end
   }
 }
 
-// One bit in eight may repeat the one before, which allows two flips in a word's length.
-fn begins_alternating(bits: [Bit]) -> Bool {
-  sample = bits.first_items(word_bits)
-  var repeats = 0
-  for at in 1..sample.size {
-    if sample[at] == sample[at - 1] { repeats += 1 }
+// The preamble or the noise that begins at `start`.
+fn gap_span(bits: [Bit], start: Size, to: Size) -> Span {
+  require start < to <= bits.size
+  proved require has_no_sync(bits, start, to)
+
+  claim result.start == start and start < result.end <= to
+  claim result.place is none and is_gap(result, bits)
+  claim if result.end < to {
+    (result.end - start) % 32 == 0
+      and alternates(bits, result.end, min(result.end + 32, to)) != (result.content == :preamble)
   }
 
-  repeats * 8 <= sample.size
+  is_preamble = begins_alternating(bits, start, to)
+  var end = min(start + word_bits, to)
+  while end < to and begins_alternating(bits, end, to) == is_preamble {
+    invariant start < end <= to and (end == to or (end - start) % 32 == 0)
+    invariant every at in start..end {
+      if (at - start) % 32 == 0 { alternates(bits, at, min(at + 32, to)) == is_preamble }
+    }
+
+    end = min(end + word_bits, to)
+  }
+
+  Span { start, end, content: if is_preamble { :preamble } else { :noise } }
+}
+
+// One bit in eight may repeat the one before, which allows two flips in a word's length.
+fn begins_alternating(bits: [Bit], from: Size, to: Size) -> Bool {
+  require from < to <= bits.size
+
+  claim result == alternates(bits, from, min(from + 32, to))
+
+  end = min(from + word_bits, to)
+  var repeats = 0
+  for at in from + 1..end {
+    invariant repeats == repeats_in(bits, from, at)
+
+    if bits[at] == bits[at - 1] { repeats += 1 }
+  }
+
+  repeats * 8 <= end - from
 }

@@ -48,6 +48,15 @@ test "a batch is found with any amount of preamble" {
   expect picture(two_batches()[576..]) == "S..............AtSttt............."
 }
 
+test "a word's length of preamble may have two flips, but with three it's noise" {
+  var bits = two_batches()
+  for at in [66, 70] { bits[at] ^= 1 }
+  expect picture(bits).starts_with("PS")
+  bits[74] ^= 1
+  expect picture(bits).starts_with("P~PS")
+  expect split(bits)[1] == Span { start: 64, end: 96, content: :noise }
+}
+
 test "transmissions are found among noise, and back to back" {
   noise: List<Bit> = List.filled_by(77, at => u8(at / 3 % 2))
   one = "PS..............AtSttt............."
