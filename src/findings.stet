@@ -74,9 +74,9 @@ fn of_loss(span: Span) -> Finding? {
 fn slipped_batches(spans: [Span]) -> List<Finding> {
   var found = List<Finding>()
   for index, sync in spans {
-    if sync.content != :sync or not sync.may_have_slipped { continue }
+    if sync.place != 0 or not sync.may_have_slipped { continue }
     rest = spans[index + 1..].first_items(words.batch_words)
-    length = rest.find_where(span => span.content is :sync | :preamble | :noise) else rest.size
+    length = rest.find_where(span => span.place is none | some(0)) else rest.size
     found.push(Finding { start: sync.start, end: spans[index + length].end, status: :bad_length })
   }
 

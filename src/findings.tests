@@ -27,6 +27,15 @@ test "a batch that lost a whole page is reported" {
   expect found(changed)[0] == Finding { start: 576, end: 1088, status: :bad_length }
 }
 
+test "a batch that lost a page is reported even if its sync word is unreadable" {
+  // The second batch's sync word is at bit 1120, and its only page at 1280.
+  var bits = bits_of(pages.parse("urgent 12\nurgent 10\nurgent 8"))
+  for at in [1120, 1130] { bits[at] ^= 1 }
+  changed = bits[..1280] + bits[1312..]
+  expect statuses(changed) == [:ok, :unreadable, :bad_length, :ok]
+  expect found(changed)[2] == Finding { start: 1120, end: 1632, status: :bad_length }
+}
+
 test "an unreadable sync word cuts a page off too" {
   var bits = bits_of(pages.parse("urgent 15 Barn fire"))
   for at in [1120, 1130] { bits[at] ^= 1 }
