@@ -2,6 +2,7 @@
 import ./characters
 import ./framing { Span }
 import ./receiver { Message }
+import ./recording { Bit }
 import ./words { Address, Function }
 
 pub table Status | text: Str {
@@ -26,16 +27,69 @@ pub data Finding {
 
 // Returns them in the order they were heard.
 pub fn in_recording(spans: [Span]) -> List<Finding> {
+  // Every address is listed, and so is every loss.
+  claim every span in spans {
+    if span.content is :address(address, function) {
+      any finding in result {
+        finding.start == span.start and finding.recipient == (address, function)
+      }
+    }
+  }
+
+  claim every span in spans {
+    every status: Status {
+      if is_loss(span, status) {
+        any finding in result { finding.start == span.start and finding.status == status }
+      }
+    }
+  }
+
+  // Nothing is made up.
+  claim every finding in result {
+    if finding.status is :unreadable | :no_sync | :bad_length {
+      finding.recipient is none and any span in spans {
+        finding.start == span.start and is_loss(span, finding.status)
+      }
+    } else {
+      any message in receiver.gather(spans) { shows(finding, message, spans) }
+    }
+  }
+
   messages = receiver.gather(spans).map(message => of_message(message, spans))
   (messages + spans.filter_map(of_loss) + slipped_batches(spans)).sorted_by(
     finding => finding.start
   )
 }
 
+spec fn is_loss(span: Span, status: Status) -> Bool {
+  match status {
+    :unreadable => span.content == :unreadable
+    :no_sync => span.content == :noise
+    :bad_length => span.place == 0 and span.may_have_slipped
+    :ok | :cut_off | :unconfirmed | :no_address => false
+  }
+}
+
+// A page is ok just when its end was heard, and no word up to that one may have slipped.
+spec fn shows(finding: Finding, message: Message, spans: [Span]) -> Bool {
+  if not (message.first < message.end <= spans.size) { return false }
+  has_slipped = any index in message.first..min(message.end + 1, spans.size) {
+    spans[index].may_have_slipped
+  }
+
+  finding.start == spans[message.first].start
+    and finding.recipient == message.recipient
+    and (finding.status == :ok)
+      == (message.recipient is not none and message.is_whole and not has_slipped)
+    and (message.recipient is none or finding.text == characters.readable(message.payloads))
+}
+
 fn of_message(message: Message, spans: [Span]) -> Finding {
   claim result.recipient == message.recipient
   claim if result.recipient is not none { result.text == characters.readable(message.payloads) }
   claim if result.status == :ok { message.is_whole and message.recipient is not none }
+  claim result.status is :ok | :cut_off | :unconfirmed | :no_address
+  claim if receiver.is_faithful(message, spans) { shows(result, message, spans) }
 
   // A sync word takes up a page's airtime only if the page goes on after it.
   own = spans[message.first..message.end].filter(span => span.content != :sync)
@@ -72,6 +126,18 @@ fn of_loss(span: Span) -> Finding? {
 }
 
 fn slipped_batches(spans: [Span]) -> List<Finding> {
+  claim every span in spans {
+    if is_loss(span, :bad_length) {
+      any finding in result { finding.start == span.start }
+    }
+  }
+
+  claim every finding in result {
+    finding.status == :bad_length
+      and finding.recipient is none
+      and any span in spans { finding.start == span.start and is_loss(span, :bad_length) }
+  }
+
   var found = List<Finding>()
   for index, sync in spans {
     if sync.place != 0 or not sync.may_have_slipped { continue }
@@ -81,4 +147,62 @@ fn slipped_batches(spans: [Span]) -> List<Finding> {
   }
 
   found
+}
+
+// In any recording, a page begins at its own address word, and all of its text comes from before
+// the next word that was lost. It's only ok if its end was heard before that word.
+pub proof fn no_page_crosses_a_loss(
+  bits: [Bit],
+  spans: [Span],
+  page: Finding,
+  first: Size,
+  lost: Size,
+) {
+  require spans == framing.split(bits), in_recording(spans).has(page), page.recipient is not none
+  require first <= lost < spans.size, spans[first].start == page.start
+  require spans[lost].content is :unreadable | :noise | :preamble
+    or framing.has_dropout_at(bits, spans[lost].start)
+
+  claim spans[first].content is :address(address, function)
+    and page.recipient == (address, function)
+  claim any end in first + 1..lost + 1 {
+    page.text == characters.readable(spans[first..end].filter_map(receiver.payload_of))
+  }
+
+  claim if page.status == :ok {
+    any end in first + 1..lost { spans[end].content is :idle | :address(_, _) }
+  }
+
+  framing.spans_are_in_order(spans, bits)
+  if receiver.gather(spans).first_where(each => shows(page, each, spans)) is some(message) {
+    prove receiver.is_faithful(message, spans) and message.first == first
+    prove message.end <= lost
+  }
+}
+
+// In any recording, a page that's ok runs unbroken up to an idle word or an address, and shows all
+// of that text. Every batch that it touches, up to that word, ended on time.
+pub proof fn an_ok_page_is_whole(bits: [Bit], spans: [Span], page: Finding, first: Size) {
+  require spans == framing.split(bits), in_recording(spans).has(page), page.status == :ok
+  require first < spans.size, spans[first].start == page.start
+
+  claim spans[first].content is :address(address, function)
+    and page.recipient == (address, function)
+  claim any end in first + 1..spans.size {
+    spans[end].content is :idle | :address(_, _)
+      and page.text == characters.readable(spans[first..end].filter_map(receiver.payload_of))
+      and every index in first + 1..end { spans[index].content is :text(_) | :sync }
+      and every index in first..end + 1 { framing.is_in_timely_batch(spans[index], bits) }
+  }
+
+  framing.spans_are_in_order(spans, bits)
+  if receiver.gather(spans).first_where(each => shows(page, each, spans)) is some(message) {
+    prove receiver.is_faithful(message, spans) and message.first == first
+    prove message.is_whole and message.end < spans.size
+    prove every index in first..message.end + 1 {
+      spans[index].place is not none and not spans[index].may_have_slipped
+    }
+
+    prove every index in first..message.end + 1 { framing.is_in_timely_batch(spans[index], bits) }
+  }
 }

@@ -121,12 +121,18 @@ spec fn repeats_in(bits: [Bit], from: Int, to: Int) -> Int {
 
 // The batch at `start` has no second sync word. Then the recording ends, or another batch begins,
 // or its last word is idle and no readable word follows.
-pub spec fn is_on_time(bits: [Bit], start: Size) -> Bool {
+spec fn is_on_time(bits: [Bit], start: Size) -> Bool {
   end = start + 17 * 32
   if end > bits.size { return false }
   has_stopped = read_word(bits, end - 32) is some((:idle, _)) and read_word(bits, end) is none
   (end == bits.size or resembles_sync(bits, end, flips: 4) or has_stopped)
     and every place in 1..17 { not resembles_sync(bits, start + 32 * place, flips: 1) }
+}
+
+pub spec fn is_in_timely_batch(span: Span, bits: [Bit]) -> Bool {
+  span.place is some(place)
+    and span.start >= 32 * place
+    and is_on_time(bits, span.start - 32 * place)
 }
 
 spec fn is_read_rightly(span: Span, place: Int, bits: [Bit]) -> Bool {
@@ -333,4 +339,12 @@ fn begins_alternating(bits: [Bit], from: Size, to: Size) -> Bool {
   }
 
   repeats * 8 <= end - from
+}
+
+pub proof fn spans_are_in_order(spans: [Span], bits: [Bit]) {
+  require accounts_for(spans, bits, bits.size)
+
+  claim every later in 0..spans.size {
+    every earlier in 0..later { spans[earlier].start < spans[later].start }
+  }
 }

@@ -60,7 +60,7 @@ pub proof fn nothing_crosses_a_dropout(bits: [Bit], spans: [Span], lost: Size) {
   }
 }
 
-spec fn is_faithful(message: Message, spans: [Span]) -> Bool {
+pub spec fn is_faithful(message: Message, spans: [Span]) -> Bool {
   if not (message.first < message.end <= spans.size) { return false }
   has_own_address = match spans[message.first].content {
     :address(address, function) => message.recipient == (address, function)
@@ -74,10 +74,11 @@ spec fn is_faithful(message: Message, spans: [Span]) -> Bool {
 
   has_own_text = message.payloads == spans[message.first..message.end].filter_map(payload_of)
   is_ended = message.end < spans.size and spans[message.end].content is :idle | :address(_, _)
-  has_own_address and is_unbroken and has_own_text and message.is_whole == is_ended
+  goes_on = message.end < spans.size and spans[message.end].content is :text(_) | :sync
+  has_own_address and is_unbroken and has_own_text and not goes_on and message.is_whole == is_ended
 }
 
-fn payload_of(span: Span) -> Payload? {
+pub fn payload_of(span: Span) -> Payload? {
   if span.content is :text(payload) { payload } else { none }
 }
 
