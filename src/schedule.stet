@@ -1,8 +1,12 @@
 // Decides the order in which pages go out. The search only proposes a turn for each page, so
-// whatever it proposes, no page is lost or repeated, and none is put ahead of an urgent one.
+// whatever it proposes, no page is lost or repeated, and none is put ahead of an urgent one, or of
+// one that was written earlier for the same address and priority.
 import ./batches { end_of }
 import ./pages { Page, Priority }
 import ./search
+import ./words { Address }
+
+part proofs/schedule
 
 pub fn order(pages: [Page]) -> List<Page> {
   claim is_permutation(result, pages)
@@ -10,6 +14,13 @@ pub fn order(pages: [Page]) -> List<Page> {
     every earlier in 0..later {
       not (result[earlier].priority == :routine and result[later].priority == :urgent)
     }
+  }
+
+  // Each pager gets its urgent pages as they were written, and then its routine ones.
+  claim every address: Address {
+    pages_for(address, result)
+      == pages_for(address, pages.filter(page => page.priority == :urgent))
+        + pages_for(address, pages.filter(page => page.priority != :urgent))
   }
 
   // Sorting out the slots never holds up the last urgent page, or the last page of all.
@@ -25,9 +36,14 @@ pub fn order(pages: [Page]) -> List<Page> {
   urgent + routine
 }
 
+pub spec fn pages_for(address: Address, pages: [Page]) -> List<Page> {
+  pages.filter(page => page.address == address)
+}
+
 // Keeps the order given unless another one ends sooner.
 fn shortened(pages: [Page], start: Size) -> List<Page> {
   claim is_permutation(result, pages)
+  claim every address: Address { pages_for(address, result) == pages_for(address, pages) }
   claim finish(result, start) <= finish(pages, start)
 
   proposed = rearranged(pages, search.short_order(pages, start))
@@ -36,15 +52,47 @@ fn shortened(pages: [Page], start: Size) -> List<Page> {
 
 fn rearranged(pages: [Page], indexes: [Size]) -> List<Page> {
   claim is_permutation(result, pages)
+  claim every address: Address { pages_for(address, result) == pages_for(address, pages) }
 
-  var turns = List.filled(pages.size, 0)
-  for turn, index in indexes { turns[index] = turn }
-
+  turns = turns_of(pages, indexes)
   var entries = List.filled_by(pages.size, index => (turns[index], pages[index]))
   spec written = entries
   entries.sort_by(entry => entry.0)
   prove identical(written.map(entry => entry.1), pages)
+  prove every address: Address {
+    pages_for(address, entries.map(entry => entry.1)) == pages_for(address, pages)
+  } by {
+    sorting_keeps_a_pagers_order(entries, written, address)
+  }
+
   entries.map(entry => entry.1)
+}
+
+// Each page has the turn that was proposed, unless it would overtake another for the same address.
+fn turns_of(pages: [Page], indexes: [Size]) -> List<Int> {
+  claim result.size == pages.size
+  claim every later in 0..pages.size {
+    every earlier in 0..later {
+      if pages[earlier].address == pages[later].address { result[earlier] < result[later] }
+    }
+  }
+
+  var proposed = List.filled(pages.size, 0)
+  for turn, index in indexes { proposed[index] = turn }
+
+  var turns = List<Int>(), next_turns = Map<Address, Int>()
+  for index, page in pages {
+    invariant turns.size == index
+    invariant every earlier in 0..index {
+      next_turns.get(pages[earlier].address) is some(next) and turns[earlier] < next
+    }
+
+    turn = max(proposed[index], next_turns.get(page.address) else 0)
+    next_turns[page.address] = turn + 1
+    turns.push(turn)
+  }
+
+  turns
 }
 
 fn end_of_all(pages: [Page], start: Size) -> Size {
@@ -67,14 +115,4 @@ spec fn finish(pages: [Page], start: Int) -> Int {
   into_slot = (ready - last.address % 8 * 2).floor_mod(16)
   wait = if into_slot < 2 { 0 } else { 16 - into_slot }
   ready + wait + 1 + (last.text.size * 7).ceil_div(20)
-}
-
-proof fn finish_in_two_parts(first: [Page], second: [Page]) {
-  claim finish(first + second, 0) == finish(second, finish(first, 0))
-}
-
-proof fn sooner_is_no_worse(pages: [Page], sooner: Int, later: Int) {
-  require sooner <= later
-
-  claim finish(pages, sooner) <= finish(pages, later)
 }

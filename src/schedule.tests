@@ -24,6 +24,12 @@ test "a cancellation doesn't overtake its callout, even to save a batch" {
   expect texts_in_order("urgent 8 go\nurgent 8 {"x".repeat(42)}").starts_with("go")
 }
 
+test "a cancellation doesn't overtake its callout, even if that's proposed" {
+  written = pages.parse("urgent 8/0 go\nurgent 9 other\nurgent 8/1 cancel\nurgent 10 first")
+  expect rearranged(written, [3, 2, 1, 0]).map(page => "{page.text}").join(" ")
+    == "first other go cancel"
+}
+
 test "the written order stays if no other is shorter" {
   expect texts_in_order("urgent 24 a\nurgent 8 b\nurgent 16 c") == "a b c"
 }
@@ -32,4 +38,10 @@ test "each pager gets its urgent pages and then the rest, as written" (samples: 
   written = pages_of(samples)
   expect order(written).sorted_by(page => page.address)
     == written.sorted_by(page => (page.address, page.priority == :routine))
+}
+
+test "what the search proposes is never held back" (samples: List<Sample>, start: u8) {
+  written = pages_of(samples)
+  proposed = search.short_order(written, start, exact_limit: 6)
+  expect rearranged(written, proposed) == proposed.map(index => written[index])
 }
