@@ -31,11 +31,29 @@ pub fn unpack(payloads: [Payload], skipped: Size = 0) -> List<u8> {
 // The text as it's shown to people. Senders pad with NUL, ETX or EOT, which is dropped. Any other
 // control character becomes its picture, such as ␛, so that a recording can't command a terminal.
 pub fn readable(payloads: [Payload], skipped: Size = 0) -> Text {
-  var text = unpack(payloads, skipped)
-  while text.last() is some(0x00 | 0x03 | 0x04) { _ = text.pop() }
+  claim every byte in result.bytes { byte >= 0x20 and byte != 0x7F }
+
+  with_pictures(without_padding(unpack(payloads, skipped)))
+}
+
+fn without_padding(text: [u8]) -> [u8] {
+  claim result.size <= text.size and result == text[..result.size]
+  claim result.size == 0 or text[result.size - 1] is not 0x00 | 0x03 | 0x04
+  claim every at in result.size..text.size { text[at] is 0x00 | 0x03 | 0x04 }
+
+  var end = text.size
+  while end > 0 and text[end - 1] is 0x00 | 0x03 | 0x04 { end -= 1 }
+  text[..end]
+}
+
+fn with_pictures(text: [u8]) -> Text {
+  claim if is_printable(text) { result.bytes == text }
+  claim every byte in result.bytes { byte >= 0x20 and byte != 0x7F }
 
   var shown = ""
-  for character in text {
+  for done, character in text {
+    invariant if is_printable(text) { shown.bytes == text[..done] }
+
     shown.push_char(match character {
       0x00..=0x1F => Char.of(0x2400 + u32(character)) else panic("each control has a picture")
       0x7F => '␡'
@@ -44,6 +62,10 @@ pub fn readable(payloads: [Payload], skipped: Size = 0) -> Text {
   }
 
   shown
+}
+
+pub spec fn is_printable(text: [u8]) -> Bool {
+  every character in text { ' ' <= character <= '~' }
 }
 
 // Text that has lost its beginning may start in the middle of a character. This guesses where the
@@ -71,6 +93,16 @@ pub proof fn unpacking_undoes_packing(text: [u8]) {
   claim every index, character in unpack(pack(text)) { character == (text.get(index) else 0) } by {
     a_character_comes_back(pack(text), text, index)
   }
+}
+
+pub proof fn packed_text_is_shown_unchanged(text: [u8]) {
+  require is_printable(text)
+
+  claim if readable(pack(text)) returns shown { shown.bytes == text }
+
+  unpacking_undoes_packing(text)
+  prove without_padding(unpack(pack(text))).size == text.size
+  prove without_padding(unpack(pack(text))) == text
 }
 
 // Each payload has room for a whole character, and only DEL is all 1s.
