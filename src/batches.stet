@@ -34,9 +34,16 @@ spec fn is_sent_at(sent: [Word], start: Size, page: Page) -> Bool {
     and every index, payload in payloads { sent[start + 1 + index] == :text(payload) }
 }
 
+// The words fill at least one batch, and none can be taken for a sync word or for anything else.
+pub spec fn can_be_sent(sent: [Word]) -> Bool {
+  sent.size > 0
+    and sent.size % 16 == 0
+    and every word in sent { word != :sync and words.is_distinct(word) }
+}
+
 fn words_of(page: Page) -> List<Word> {
   claim result.size == page.word_count()
-  claim every word in result { words.is_distinct(word) }
+  claim every word in result { word != :sync and words.is_distinct(word) }
 
   proof characters.no_payload_is_all_1s(page.text)
   var sent: List<Word> = [Word.of_address(page.address, page.function)]
@@ -56,7 +63,7 @@ pub fn lay_out(pages: [Page]) -> Layout {
 
   claim result.words.count(word => word != :idle) == pages.sum(page => page.word_count())
   claim result.words.size % batch_words == 0 and result.words.last() == :idle
-  claim every word in result.words { words.is_distinct(word) }
+  claim can_be_sent(result.words)
 
   var sent = List<Word>(), starts = List<Size>()
   for done, page in pages {

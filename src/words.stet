@@ -99,3 +99,13 @@ pub proof fn a_word_survives_any_single_flip(word: Word, bit: check_bits.Bit) {
 
   check_bits.one_flip_is_corrected(word.data(), bit)
 }
+
+pub proof fn only_the_sync_word_is_near_it(word: Word, heard: u32) {
+  require is_distinct(word), check_bits.distance(word.codeword(), heard) <= 1
+
+  claim (check_bits.distance(heard, Word.sync.codeword()) <= 1) == (word == :sync)
+
+  if check_bits.distance(Word.sync.codeword(), heard) <= 1 {
+    check_bits.only_one_is_near(heard, word.data(), sync_data)
+  }
+}

@@ -1,13 +1,13 @@
 part of check_bits
 
-proof fn a_flip_is_one_bit(word: u32, bit: Bit) {
+pub proof fn a_flip_is_one_bit(word: u32, bit: Bit) {
   claim distance(flipped(word, bit), word) == 1 by bits
   claim distance(word, flipped(word, bit)) == 1 by bits
   claim flipped(flipped(word, bit), bit) == word by bits
 }
 
 // Two codewords differ by a codeword, and so in at least four bits.
-proof fn only_one_is_near(heard: u32, a: Data, b: Data) {
+pub proof fn only_one_is_near(heard: u32, a: Data, b: Data) {
   require distance(protect(a), heard) <= 2, distance(protect(b), heard) <= 1
 
   claim a == b
