@@ -26,7 +26,7 @@ pub data Layout {
 }
 
 // The page's address is at `start`, in its own slot, and all of its text comes directly after.
-spec fn is_sent_at(sent: [Word], start: Size, page: Page) -> Bool {
+pub spec fn is_sent_at(sent: [Word], start: Size, page: Page) -> Bool {
   payloads = characters.pack(page.text)
   start + payloads.size < sent.size
     and start % 16 / 2 == page.address % 8
@@ -39,6 +39,24 @@ pub spec fn can_be_sent(sent: [Word]) -> Bool {
   sent.size > 0
     and sent.size % 16 == 0
     and every word in sent { word != :sync and words.is_distinct(word) }
+}
+
+// The position just past the first `count` pages.
+pub spec fn end_of_first(count: Int, pages: [Page], starts: [Size]) -> Int {
+  if not (0 < count <= min(pages.size, starts.size)) { return 0 }
+  starts[count - 1] + 1 + (pages[count - 1].text.size * 7).ceil_div(20)
+}
+
+pub spec fn is_idle(sent: [Word], from: Int, to: Int) -> Bool {
+  0 <= from <= to <= sent.size and every position in from..to { sent[position] == :idle }
+}
+
+// The pages are sent in order, with only idle words between them, and at least one at the end.
+pub spec fn is_padded(sent: [Word], pages: [Page], starts: [Size]) -> Bool {
+  end = end_of_first(pages.size, pages, starts)
+  end < sent.size
+    and is_idle(sent, end, sent.size)
+    and every index, start in starts { is_idle(sent, end_of_first(index, pages, starts), start) }
 }
 
 fn words_of(page: Page) -> List<Word> {
@@ -63,6 +81,7 @@ pub fn lay_out(pages: [Page]) -> Layout {
 
   claim result.words.count(word => word != :idle) == pages.sum(page => page.word_count())
   claim result.words.size % batch_words == 0 and result.words.last() == :idle
+  claim is_padded(result.words, pages, result.starts)
   claim can_be_sent(result.words)
 
   var sent = List<Word>(), starts = List<Size>()
@@ -70,6 +89,10 @@ pub fn lay_out(pages: [Page]) -> Layout {
     invariant done > 0 or sent.size == 0
     invariant done == 0 or starts[done - 1] + pages[done - 1].word_count() == sent.size
     invariant sent.count(word => word != :idle) == pages[..done].sum(each => each.word_count())
+    invariant starts.size == done and sent.size == end_of_first(done, pages, starts)
+    invariant every index, earlier in starts {
+      is_idle(sent, end_of_first(index, pages, starts), earlier)
+    }
 
     start = start_of(page, sent.size)
     sent.grow_to(start, :idle)

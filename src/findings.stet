@@ -55,10 +55,24 @@ pub fn in_recording(spans: [Span]) -> List<Finding> {
     }
   }
 
+  // They're in order, and if nothing was lost, there's just one for each message.
+  claim every index in 1..result.size { result[index - 1].start <= result[index].start }
+  claim if framing.is_in_order(spans) and framing.is_undamaged(spans) {
+    result.size == receiver.gather(spans).size
+      and every index, message in receiver.gather(spans) { shows(result[index], message, spans) }
+  }
+
   messages = receiver.gather(spans).map(message => of_message(message, spans))
-  (messages + spans.filter_map(of_loss) + slipped_batches(spans)).sorted_by(
-    finding => finding.start
-  )
+  spec heard = messages
+  var found = messages + spans.filter_map(of_loss) + slipped_batches(spans)
+  found.sort_by(finding => finding.start)
+  prove if framing.is_in_order(spans) and framing.is_undamaged(spans) { found == heard } by {
+    prove spans.filter_map(of_loss).size == 0 and slipped_batches(spans).size == 0
+    prove every index in 1..heard.size { heard[index - 1].start < heard[index].start }
+    permutation_sorted(found, heard, (a, b) => a.start < b.start)
+  }
+
+  found
 }
 
 spec fn is_loss(span: Span, status: Status) -> Bool {
@@ -71,7 +85,7 @@ spec fn is_loss(span: Span, status: Status) -> Bool {
 }
 
 // A page is ok just when its end was heard, and no word up to that one may have slipped.
-spec fn shows(finding: Finding, message: Message, spans: [Span]) -> Bool {
+pub spec fn shows(finding: Finding, message: Message, spans: [Span]) -> Bool {
   if not (message.first < message.end <= spans.size) { return false }
   has_slipped = any index in message.first..min(message.end + 1, spans.size) {
     spans[index].may_have_slipped
@@ -81,7 +95,9 @@ spec fn shows(finding: Finding, message: Message, spans: [Span]) -> Bool {
     and finding.recipient == message.recipient
     and (finding.status == :ok)
       == (message.recipient is not none and message.is_whole and not has_slipped)
-    and (message.recipient is none or finding.text == characters.readable(message.payloads))
+    and (message.recipient is none
+      or characters.readable(message.payloads) returns _
+        and finding.text == characters.readable(message.payloads))
 }
 
 fn of_message(message: Message, spans: [Span]) -> Finding {
@@ -176,7 +192,8 @@ pub proof fn no_page_crosses_a_loss(
   framing.spans_are_in_order(spans, bits)
   if receiver.gather(spans).first_where(each => shows(page, each, spans)) is some(message) {
     prove receiver.is_faithful(message, spans) and message.first == first
-    prove message.end <= lost
+    prove first + 1 <= message.end < lost + 1
+    prove identical(message.payloads, spans[first..message.end].filter_map(receiver.payload_of))
   }
 }
 

@@ -1,9 +1,11 @@
+import ./batches
 import ./pages
 import ./recording { Bit }
 import ./samples { Dropout, Sample, bits_of, pages_of, with_dropouts }
 
 type Few = List<Sample> where it.size <= 8
 type Slip = Int where 1 <= it <= 100
+type Flip = Int where 0 <= it <= 32  // 32 leaves a word alone.
 
 fn found(bits: [Bit]) -> List<Finding> { in_recording(framing.split(bits)) }
 
@@ -40,6 +42,33 @@ test "an unreadable sync word cuts a page off too" {
   var bits = bits_of(pages.parse("urgent 15 Barn fire"))
   for at in [1120, 1130] { bits[at] ^= 1 }
   expect statuses(bits) == [:cut_off, :unreadable, :no_address]
+}
+
+test "each page is listed as it was sent, with up to one flip in each word" (
+  samples: Few,
+  flips: [Flip; 7],
+) {
+  sent = pages_of(samples)
+  var bits = bits_of(sent)
+  for word in 0..bits.size / 32 {
+    if flips[word % 7] < 32 { bits[word * 32 + flips[word % 7]] ^= 1 }
+  }
+
+  listed = found(bits)
+  expect listed.size == sent.size
+  for index, page in sent {
+    // The page's own words, counted from the start of the preamble.
+    first = batches.lay_out(sent).starts[index]
+    own = List.filled_by(page.word_count(), at => 19 + (first + at) * 17 / 16)
+    expect listed[index] == Finding {
+      start: 32 * own[0],
+      end: 32 * own[own.size - 1] + 32,
+      status: :ok,
+      recipient: (page.address, page.function),
+      repairs: own.count(word => flips[word % 7] < 32),
+      text: page.text,
+    }
+  }
 }
 
 test "after bits are lost or repeated, a page that's ok is one that was sent" (

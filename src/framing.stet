@@ -353,8 +353,18 @@ fn begins_alternating(bits: [Bit], from: Size, to: Size) -> Bool {
 pub proof fn spans_are_in_order(spans: [Span], bits: [Bit]) {
   require accounts_for(spans, bits, bits.size)
 
-  claim every later in 0..spans.size {
+  claim is_in_order(spans)
+}
+
+pub spec fn is_in_order(spans: [Span]) -> Bool {
+  every later in 0..spans.size {
     every earlier in 0..later { spans[earlier].start < spans[later].start }
+  }
+}
+
+pub spec fn is_undamaged(spans: [Span]) -> Bool {
+  every span in spans {
+    not span.may_have_slipped and span.content is not :noise | :unreadable
   }
 }
 
@@ -386,9 +396,7 @@ pub spec fn is_reading_of(spans: [Span], sent: [Word]) -> Bool {
   sent.size % 16 == 0
     and spans.size == 1 + sent.size / 16 * 17
     and spans[0].content == :preamble
-    and every span in spans {
-      not span.may_have_slipped and span.content is not :noise | :unreadable
-    }
+    and is_undamaged(spans)
     and every index in 1..spans.size {
       if index % 17 == 1 { spans[index].content == :sync }
     }

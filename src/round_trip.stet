@@ -1,0 +1,44 @@
+// The trip from `encode` to `decode`. This module has only proofs.
+import ./batches { Layout, end_of_first }
+import ./characters
+import ./findings { Finding }
+import ./framing { Span, span_of }
+import ./pages { Page }
+import ./receiver { Message }
+import ./recording { Bit }
+import ./words { Payload, Word }
+
+part proofs/round_trip
+
+// With up to one flipped bit in every word, even the preamble's, just the pages that were sent are
+// found, in order. Each is ok, and has its own address, function and text.
+pub proof fn every_page_comes_through(sent: [Page], flips: [Int], bits: [Bit], found: [Finding]) {
+  require framing.is_recording_of(bits, batches.transmission(batches.lay_out(sent).words), flips)
+  require found == findings.in_recording(framing.split(bits))
+
+  claim found.size == sent.size
+  claim every index, page in sent { is_ok_copy_of(found[index], page) }
+
+  spec layout = batches.lay_out(sent)
+  spec spans = framing.split(bits)
+  spec messages = receiver.gather(spans)
+  framing.a_transmission_is_read_whole(
+    layout.words,
+    batches.transmission(layout.words),
+    flips,
+    bits,
+    spans,
+  )
+  framing.spans_are_in_order(spans, bits)
+  each_page_is_a_message(sent, layout, spans, messages)
+  prove found.size == sent.size
+  prove every index, page in sent { is_ok_copy_of(found[index], page) } by {
+    a_delivered_page_is_ok(spans, messages[index], found[index], page)
+  }
+}
+
+spec fn is_ok_copy_of(finding: Finding, page: Page) -> Bool {
+  finding.status == :ok
+    and finding.recipient == (page.address, page.function)
+    and finding.text == page.text
+}
