@@ -57,8 +57,14 @@ fn plan(file: cli.FileOrDash?, baud: Baud) -> u8 {
 
 fn encode(file: cli.FileOrDash?) -> u8 {
   layout = batches.lay_out(schedule.order(read_pages(file)))
-  io.with_stdout(add => recording.write(layout, add))
+  print_lines(recording.lines_of(layout))
   0
+}
+
+fn print_lines(lines: [recording.Line]) {
+  claim if succeeds { io.printed() == recording.file_of(lines) }
+
+  io.with_stdout(add => for line in lines { add(line.bytes()) })
 }
 
 fn decode(file: cli.FileOrDash?, baud: Baud) -> u8 {

@@ -8,7 +8,6 @@ test "anything else is refused" { expect parse("10\n1O1") fails NotABit { line: 
 
 test "a written recording holds just the bits of the transmission" (samples: List<Sample>) {
   sent = pages_of(samples)
-  var file = List<u8>()
-  write(batches.lay_out(sent), line => file.extend(line))
+  file = lines_of(batches.lay_out(sent)).flat_map(line => line.bytes())
   expect parse(file) == bits_of(sent)
 }
