@@ -40,6 +40,10 @@ fn read(file: cli.FileOrDash?) -> List<u8> {
 }
 
 fn read_pages(file: cli.FileOrDash?) -> List<Page> {
+  claim if succeeds {
+    any read(_) returned contents { result == pages.parse(contents) }
+  }
+
   contents = read(file)
   written = pages.parse(contents) catch e {
     fail BadInput { message: "line {e.number}: {e.problem.message}" }
@@ -56,6 +60,13 @@ fn plan(file: cli.FileOrDash?, baud: Baud) -> u8 {
 }
 
 fn encode(file: cli.FileOrDash?) -> u8 {
+  claim if succeeds {
+    result == 0 and any read_pages(_) returned written {
+      io.printed()
+        == recording.file_of(recording.lines_of(batches.lay_out(schedule.order(written))))
+    }
+  }
+
   layout = batches.lay_out(schedule.order(read_pages(file)))
   print_lines(recording.lines_of(layout))
   0
@@ -67,13 +78,33 @@ fn print_lines(lines: [recording.Line]) {
   io.with_stdout(add => for line in lines { add(line.bytes()) })
 }
 
-fn decode(file: cli.FileOrDash?, baud: Baud) -> u8 {
-  contents = read(file)
-  bits = recording.parse(contents) catch e {
-    fail BadInput { message: "line {e.line}: a recording has only 0s, 1s and # comments" }
+fn read_bits(file: cli.FileOrDash?) -> List<recording.Bit> {
+  claim if succeeds {
+    any read(_) returned contents { result == recording.parse(contents) }
   }
 
-  spans = framing.split(bits)
+  contents = read(file)
+  recording.parse(contents) catch e {
+    fail BadInput { message: "line {e.line}: a recording has only 0s, 1s and # comments" }
+  }
+}
+
+fn decode(file: cli.FileOrDash?, baud: Baud) -> u8 {
+  // It prints all that was found, and exits with 0 just when there's a batch and all of that is ok.
+  claim if succeeds {
+    any read_bits(_) returned bits {
+      heard = framing.split(bits)
+      if heard.any(span => span.content == :sync) {
+        listed = findings.in_recording(heard)
+        io.printed() == report.decoded(listed, heard, baud).bytes
+          and result == if listed.all(finding => finding.status == :ok) { 0 } else { 1 }
+      } else {
+        result == 1
+      }
+    }
+  }
+
+  spans = framing.split(read_bits(file))
   if not spans.any(span => span.content == :sync) {
     return io.report(
       damaged_code,

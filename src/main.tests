@@ -1,5 +1,8 @@
 // These tests run the real main on a simulated machine.
 import server/scenarios { CommandResult, run_command }
+import ./samples { Sample, pages_of }
+
+type Few = List<Sample> where 1 <= it.size <= 8
 
 const two_pages = "routine 8 Drill\nurgent 1234567/1 Barn fire\n"
 
@@ -65,6 +68,29 @@ test "the speed is 1200 baud unless another is given" with scenarios {
   with_tool(() => {
     expect run_command("plan pages").stdout.contains("1840.0 ms on the air at 1200 baud")
     expect run_command("plan pages --baud 0").exit_code == 2
+  })
+}
+
+// The rows of a table, without its heading or its summary.
+fn rows_of(printed: Str) -> List<Str> { copy printed.cut_text("\n\n").0.lines()[1..] }
+
+test "decode shows what was written, at the times in the plan" (samples: Few) with scenarios {
+  written = pages_of(samples)
+  file =
+    written.map(page => "{page.priority} {page.address}/{page.function} {page.text}\n").join("")
+  sent = schedule.order(written.map(page => Page { ..page, text: page.text.trim() }))
+  with_tool(() => {
+    planned = run_command("plan", input: file)
+    decoded = run_command("decode", input: run_command("encode", input: file).stdout)
+    expect planned.exit_code == 0 and decoded.exit_code == 0
+    (planned_rows, decoded_rows) = (rows_of(planned.stdout), rows_of(decoded.stdout))
+    expect planned_rows.size == sent.size and decoded_rows.size == sent.size
+    for index, page in sent {
+      times = planned_rows[index].words().list()[..4].join(" ")
+      (columns, text) = decoded_rows[index].cut_text("ok")
+      expect columns.words().list().join(" ") == "{times} {page.address}/{page.function} 0"
+      expect text?.trim() == page.text
+    }
   })
 }
 

@@ -71,6 +71,13 @@ fn parse_page(line: [u8]) -> Page {
 
 // Skips blank lines, and those that begin with #.
 pub fn parse(file: [u8]) -> List<Page> {
+  // There's a page for each of the other lines, in the same order.
+  spec written = file.parts('\n').filter(line => has_page(line))
+  claim if succeeds {
+    result.size == written.size
+      and every index, page in result { page == parse_page(written[index].trim()) }
+  }
+
   var pages = List<Page>(), number = 0
   for untrimmed in file.split('\n') {
     number += 1
@@ -82,3 +89,5 @@ pub fn parse(file: [u8]) -> List<Page> {
 
   pages
 }
+
+spec fn has_page(line: [u8]) -> Bool { line.trim().first() is some(first) and first != '#' }

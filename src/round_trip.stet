@@ -16,6 +16,7 @@ pub proof fn every_page_comes_through(sent: [Page], flips: [Int], bits: [Bit], f
   require framing.is_recording_of(bits, batches.transmission(batches.lay_out(sent).words), flips)
   require found == findings.in_recording(framing.split(bits))
 
+  claim framing.split(bits).any(span => span.content == :sync)
   claim found.size == sent.size
   claim every index, page in sent { is_ok_copy_of(found[index], page) }
 
@@ -29,12 +30,23 @@ pub proof fn every_page_comes_through(sent: [Page], flips: [Int], bits: [Bit], f
     bits,
     spans,
   )
+  prove spans[1].content == :sync
   framing.spans_are_in_order(spans, bits)
   each_page_is_a_message(sent, layout, spans, messages)
   prove found.size == sent.size
   prove every index, page in sent { is_ok_copy_of(found[index], page) } by {
     a_delivered_page_is_ok(spans, messages[index], found[index], page)
   }
+}
+
+// The file that `encode` prints is accepted by `decode`, and is such a recording, with no flips.
+pub proof fn an_encoded_file_is_a_recording(layout: Layout, file: [u8], flips: [Int]) {
+  require layout.words.size % 16 == 0, file == recording.file_of(recording.lines_of(layout))
+  require flips.size == recording.lines_of(layout).size, every flip in flips { flip == -1 }
+
+  claim framing.is_recording_of(recording.parse(file), batches.transmission(layout.words), flips)
+
+  recording.a_written_file_reads_back(recording.lines_of(layout), file)
 }
 
 spec fn is_ok_copy_of(finding: Finding, page: Page) -> Bool {
