@@ -72,8 +72,8 @@ pub proof fn one_flip_is_corrected(data: Data, bit: Bit) {
   if repair(heard) is some(reading) { only_one_is_near(heard, data, reading.data) }
 }
 
-pub proof fn two_flips_are_unreadable(data: Data, heard: u32) {
-  require distance(protect(data), heard) == 2
+pub proof fn two_to_four_flips_are_unreadable(data: Data, heard: u32) {
+  require 2 <= distance(protect(data), heard) <= 4
 
   claim repair(heard) is none
 

@@ -189,6 +189,7 @@ fn word_at(bits: [Bit], at: Size) -> u32? {
 // Returns a readable word, and whether it had to be repaired.
 fn read_word(bits: [Bit], at: Size) -> (Word, Bool)? {
   claim if has_dropout_at(bits, at) { result is none }
+  claim result == if word_at(bits, at) is some(heard) { words.read(heard) } else { none }
 
   words.read(try word_at(bits, at))
 }
@@ -348,6 +349,17 @@ fn begins_alternating(bits: [Bit], from: Size, to: Size) -> Bool {
   }
 
   repeats * 8 <= end - from
+}
+
+// So the word that leads a batch is never read as text, or as an address, which would have no slot.
+pub proof fn no_other_word_is_taken_for_a_sync_word(bits: [Bit], at: Size) {
+  require resembles_sync(bits, at)
+
+  claim read_word(bits, at) is none | some((:sync, _))
+
+  prove sync_codeword == Word.sync.codeword()
+
+  if word_at(bits, at) is some(heard) { words.four_flips_make_no_other_word(:sync, heard) }
 }
 
 pub proof fn spans_are_in_order(spans: [Span], bits: [Bit]) {

@@ -109,3 +109,13 @@ pub proof fn only_the_sync_word_is_near_it(word: Word, heard: u32) {
     check_bits.only_one_is_near(heard, word.data(), sync_data)
   }
 }
+
+pub proof fn four_flips_make_no_other_word(word: Word, heard: u32) {
+  require is_distinct(word), check_bits.distance(word.codeword(), heard) <= 4
+
+  claim if read(heard) is some((other, _)) { other == word }
+
+  if check_bits.repair(heard) is some(reading) {
+    check_bits.only_one_is_near(heard, word.data(), reading.data)
+  }
+}
