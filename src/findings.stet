@@ -27,7 +27,11 @@ pub data Finding {
 
 // Returns them in the order they were heard.
 pub fn in_recording(spans: [Span]) -> List<Finding> {
-  // Every address is listed, and so is every loss.
+  // Every message is listed, and so is every address and every loss.
+  claim every message in receiver.gather(spans) {
+    any finding in result { shows(finding, message, spans) }
+  }
+
   claim every span in spans {
     if span.content is :address(address, function) {
       any finding in result {
@@ -84,20 +88,32 @@ spec fn is_loss(span: Span, status: Status) -> Bool {
   }
 }
 
-// A page is ok just when its end was heard, and no word up to that one may have slipped.
 pub spec fn shows(finding: Finding, message: Message, spans: [Span]) -> Bool {
   if not (message.first < message.end <= spans.size) { return false }
-  has_slipped = any index in message.first..min(message.end + 1, spans.size) {
+  has_its_text = message.recipient is none
+    or characters.readable(message.payloads) returns _
+      and finding.text == characters.readable(message.payloads)
+  finding.start == spans[message.first].start
+    and finding.recipient == message.recipient
+    and deserves(finding.status, message, spans)
+    and has_its_text
+}
+
+// A page is ok just when its end was heard, and no word up to that one may have slipped.
+spec fn deserves(status: Status, message: Message, spans: [Span]) -> Bool {
+  if message.recipient is none { return status == :no_address }
+  has_slipped = any index in message.first..min(message.end, spans.size) {
     spans[index].may_have_slipped
   }
 
-  finding.start == spans[message.first].start
-    and finding.recipient == message.recipient
-    and (finding.status == :ok)
-      == (message.recipient is not none and message.is_whole and not has_slipped)
-    and (message.recipient is none
-      or characters.readable(message.payloads) returns _
-        and finding.text == characters.readable(message.payloads))
+  has_sure_end =
+    message.is_whole and spans.get(message.end) is some(next) and not next.may_have_slipped
+  match status {
+    :ok => not has_slipped and has_sure_end
+    :cut_off => not has_slipped and not message.is_whole
+    :unconfirmed => has_slipped or message.is_whole and not has_sure_end
+    :no_address | :unreadable | :no_sync | :bad_length => false
+  }
 }
 
 fn of_message(message: Message, spans: [Span]) -> Finding {
@@ -182,7 +198,8 @@ pub proof fn no_page_crosses_a_loss(
   claim spans[first].content is :address(address, function)
     and page.recipient == (address, function)
   claim any end in first + 1..lost + 1 {
-    page.text == characters.readable(spans[first..end].filter_map(receiver.payload_of))
+    spans[end].content is not :text(_) | :sync
+      and page.text == characters.readable(spans[first..end].filter_map(receiver.payload_of))
   }
 
   claim if page.status == :ok {
@@ -192,7 +209,7 @@ pub proof fn no_page_crosses_a_loss(
   framing.spans_are_in_order(spans, bits)
   if receiver.gather(spans).first_where(each => shows(page, each, spans)) is some(message) {
     prove receiver.is_faithful(message, spans) and message.first == first
-    prove first + 1 <= message.end < lost + 1
+    prove first + 1 <= message.end < lost + 1 and spans[message.end].content is not :text(_) | :sync
     prove identical(message.payloads, spans[first..message.end].filter_map(receiver.payload_of))
   }
 }

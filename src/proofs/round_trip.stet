@@ -218,6 +218,7 @@ proof fn each_page_is_a_message(sent: [Page], layout: Layout, spans: [Span], mes
 }
 
 proof fn a_delivered_page_is_ok(spans: [Span], message: Message, finding: Finding, page: Page) {
+  require receiver.is_faithful(message, spans)
   require framing.is_undamaged(spans),
     delivers(message, page),
     findings.shows(finding, message, spans)
