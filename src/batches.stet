@@ -86,13 +86,8 @@ pub fn lay_out(pages: [Page]) -> Layout {
 
   var sent = List<Word>(), starts = List<Size>()
   for done, page in pages {
-    invariant done > 0 or sent.size == 0
-    invariant done == 0 or starts[done - 1] + pages[done - 1].word_count() == sent.size
     invariant sent.count(word => word != :idle) == pages[..done].sum(each => each.word_count())
     invariant starts.size == done and sent.size == end_of_first(done, pages, starts)
-    invariant every index, earlier in starts {
-      is_idle(sent, end_of_first(index, pages, starts), earlier)
-    }
 
     start = start_of(page, sent.size)
     sent.grow_to(start, :idle)

@@ -51,9 +51,7 @@ fn with_pictures(text: [u8]) -> Text {
   claim every byte in result.bytes { byte >= 0x20 and byte != 0x7F }
 
   var shown = ""
-  for done, character in text {
-    invariant if is_printable(text) { shown.bytes == text[..done] }
-
+  for character in text {
     shown.push_char(match character {
       0x00..=0x1F => Char.of(0x2400 + u32(character)) else panic("each control has a picture")
       0x7F => '␡'

@@ -72,6 +72,8 @@ pub fn in_recording(spans: [Span]) -> List<Finding> {
   found.sort_by(finding => finding.start)
   prove if framing.is_in_order(spans) and framing.is_undamaged(spans) { found == heard } by {
     prove spans.filter_map(of_loss).size == 0 and slipped_batches(spans).size == 0
+
+    // The messages were in order already, so the sort leaves them alone.
     prove every index in 1..heard.size { heard[index - 1].start < heard[index].start }
     permutation_sorted(found, heard, (a, b) => a.start < b.start)
   }

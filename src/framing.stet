@@ -40,6 +40,7 @@ pub fn split(bits: [Bit]) -> List<Span> {
 
   var spans = List<Span>(), at = 0
   while at < bits.size {
+    // Each pass reads any gap, and then one batch to its end.
     invariant accounts_for(spans, bits, at) and is_between_batches(spans)
 
     // Past the start, `at` is the end of a batch, where the next sync word is due.
@@ -291,7 +292,6 @@ fn add_gap(edit spans: List<Span>, bits: [Bit], from: Size, to: Size) {
 
   var start = from
   while start < to {
-    invariant from <= start <= to and accounts_for(spans, bits, start)
     invariant if start == from {
       spans == old spans
     } else {
@@ -324,9 +324,6 @@ fn gap_span(bits: [Bit], start: Size, to: Size) -> Span {
   var end = min(start + word_bits, to)
   while end < to and begins_alternating(bits, end, to) == is_preamble {
     invariant start < end <= to and (end == to or (end - start) % 32 == 0)
-    invariant every at in start..end {
-      if (at - start) % 32 == 0 { alternates(bits, at, min(at + 32, to)) == is_preamble }
-    }
 
     end = min(end + word_bits, to)
   }
@@ -343,8 +340,6 @@ fn begins_alternating(bits: [Bit], from: Size, to: Size) -> Bool {
   end = min(from + word_bits, to)
   var repeats = 0
   for at in from + 1..end {
-    invariant repeats == repeats_in(bits, from, at)
-
     if bits[at] == bits[at - 1] { repeats += 1 }
   }
 

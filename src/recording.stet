@@ -29,10 +29,7 @@ fn add_bits(edit bits: List<Bit>, text: [u8]) -> Bool {
   claim result == are_digits(without_space(text))
   claim if result { digits_of(bits) == digits_of(old bits) + without_space(text) }
 
-  for done, digit in text {
-    invariant are_digits(without_space(text[..done]))
-    invariant digits_of(bits) == digits_of(old bits) + without_space(text[..done])
-
+  for digit in text {
     if digit.is_space() { continue }
     if digit is not '0' | '1' { return false }
     bits.push(digit - '0')
@@ -84,12 +81,9 @@ pub fn Line.bytes(self) -> List<u8> {
 
   var digits: [u8; word_bits] = ['0'; word_bits]
   for at in 0..word_bits {
-    invariant every done in 0..at { digits[done] == digit_for(has_bit32(@word, 31 - done)) }
-
     digits[at] = if (@word >> (31 - at)) & 1 == 1 { '1' } else { '0' }
   }
 
-  prove digits[..] == binary(@word)
   concat([digits, "  # ", @label, "\n"])
 }
 

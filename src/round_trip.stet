@@ -30,10 +30,8 @@ pub proof fn every_page_comes_through(sent: [Page], flips: [Int], bits: [Bit], f
     bits,
     spans,
   )
-  prove spans[1].content == :sync
   framing.spans_are_in_order(spans, bits)
   each_page_is_a_message(sent, layout, spans, messages)
-  prove found.size == sent.size
   prove every index, page in sent { is_ok_copy_of(found[index], page) } by {
     a_delivered_page_is_ok(spans, messages[index], found[index], page)
   }

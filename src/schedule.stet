@@ -58,7 +58,6 @@ fn rearranged(pages: [Page], indexes: [Size]) -> List<Page> {
   var entries = List.filled_by(pages.size, index => (turns[index], pages[index]))
   spec written = entries
   entries.sort_by(entry => entry.0)
-  prove identical(written.map(entry => entry.1), pages)
   prove every address: Address {
     pages_for(address, entries.map(entry => entry.1)) == pages_for(address, pages)
   } by {

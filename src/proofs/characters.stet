@@ -23,7 +23,6 @@ proof fn a_payload_has_a_0(payloads: [Payload], text: [u8], index: Int) {
   spec first_whole = (index * 20).ceil_div(7)
   spec bit = a_0_bit(text.get(first_whole) else 0)
   spec at = first_whole * 7 + bit
-  prove at / 7 == first_whole and at % 7 == bit and at / 20 == index
 
   // The payload carries the 0 of its first whole character.
   prove not has_bit32(payloads[at / 20], 19 - at % 20)

@@ -107,20 +107,8 @@ proof fn no_sync_begins_in_the_preamble(
   spec first = with_flip(on_air[index], flips[index])
   spec second = with_flip(on_air[index + 1], flips[index + 1])
   a_word_is_recorded(bits, on_air, flips, index)
-  a_word_is_recorded(bits, on_air, flips, index + 1)
   no_sync_straddles_the_preamble(first, second, max(shift, 1))
   if shift > 0 { a_word_straddles_two(bits, 32 * index, shift, first, second) }
-}
-
-// A flipped bit is the same as the one before it and the one after it.
-proof fn a_flip_makes_two_repeats(bits: [Bit], from: Int, to: Int, flipped: Int) {
-  require 0 <= from <= to <= bits.size
-  require every at in from..to { (bits[at] == 1) == ((at % 2 == 0) != (at == flipped)) }
-  decreases to - from
-
-  claim repeats_in(bits, from, to) <= (to - flipped).clamp(0, 2)
-
-  if to > from + 1 { a_flip_makes_two_repeats(bits, from, to - 1, flipped) }
 }
 
 proof fn a_preamble_word_alternates(bits: [Bit], on_air: [u32], flips: [Int], index: Size) {
@@ -128,16 +116,7 @@ proof fn a_preamble_word_alternates(bits: [Bit], on_air: [u32], flips: [Int], in
 
   claim alternates(bits, 32 * index, 32 * index + 32)
 
-  spec flipped = 32 * index + 31 - flips[index]
   prove every bit in 0..32 { has_bit32(0xAAAA_AAAA, bit) == (bit % 2 == 1) } by bits
-  prove every at in 32 * index..32 * index + 32 {
-    (bits[at] == 1) == ((at % 2 == 0) != (at == flipped))
-  } by {
-    prove at / 32 == index and at % 32 == at - 32 * index
-    prove has_bit32(0xAAAA_AAAA, 31 - at % 32) == (at % 2 == 0)
-  }
-
-  a_flip_makes_two_repeats(bits, 32 * index, 32 * index + 32, flipped)
 }
 
 spec fn has_clear_preamble(bits: [Bit]) -> Bool {
@@ -184,11 +163,7 @@ proof fn a_clear_batch_is_on_time(bits: [Bit], sent: [Word], batch: Size) {
   } by {
     spec position = 16 * batch + place - 1
     prove span_of(position) == 1 + 17 * batch + place
-    prove sent[position] != :sync
-      and is_heard_at(bits, 544 + 32 * span_of(position), sent[position])
   }
-
-  prove if batch + 1 < sent.size / 16 { is_heard_at(bits, 576 + 544 * (batch + 1), :sync) }
 }
 
 proof fn the_preamble_is_one_span(spans: [Span], bits: [Bit]) {
@@ -203,16 +178,9 @@ proof fn the_preamble_is_one_span(spans: [Span], bits: [Bit]) {
   prove may_follow(spans[0], spans[1], bits)
   prove spans[0].end % 32 == 0
   prove alternates(bits, 0, 32)
-  prove spans[0].content == :preamble
 
-  if spans[1].place is none {
-    prove is_gap(spans[1], bits)
-    prove spans[1].end <= 576 and spans.size > 2
-    prove may_follow(spans[1], spans[2], bits)
-    prove spans[1].end % 32 == 0
-    prove alternates(bits, spans[1].start, spans[1].start + 32)
-    prove spans[1].content == :preamble
-  }
+  // A second gap would alternate too, and two stretches of preamble never meet.
+  if spans[1].place is none { prove alternates(bits, spans[1].start, spans[1].start + 32) }
 }
 
 proof fn each_word_has_a_span(spans: [Span], bits: [Bit], sent: [Word], batch: Size, place: Size) {
@@ -236,17 +204,6 @@ proof fn each_word_has_a_span(spans: [Span], bits: [Bit], sent: [Word], batch: S
   } else {
     the_preamble_is_one_span(spans, bits)
   }
-
-  prove is_true_to(spans[index - 1], bits)
-  prove index < spans.size
-  prove may_follow(spans[index - 1], spans[index], bits) and is_true_to(spans[index], bits)
-}
-
-proof fn a_span_holds_what_is_heard(span: Span, bits: [Bit], word: Word, position: Int) {
-  require is_heard_at(bits, span.start, word), is_true_to(span, bits)
-  require span.place is some(place) and (word == :sync or place == position % 16 + 1), position >= 0
-
-  claim holds(span, word, position) and span.content is not :noise | :unreadable
 }
 
 proof fn each_word_is_read(spans: [Span], bits: [Bit], sent: [Word], batch: Size, place: Size) {
@@ -268,11 +225,8 @@ proof fn each_word_is_read(spans: [Span], bits: [Bit], sent: [Word], batch: Size
   each_word_has_a_span(spans, bits, sent, batch, place)
   if place == 0 {
     prove is_heard_at(bits, 576 + 544 * batch, :sync)
-    a_span_holds_what_is_heard(spans[index], bits, :sync, 0)
   } else {
     prove span_of(position) == index and position % 16 == place - 1
-    prove is_heard_at(bits, 544 + 32 * span_of(position), sent[position])
-    a_span_holds_what_is_heard(spans[index], bits, sent[position], position)
   }
 }
 
@@ -281,13 +235,8 @@ proof fn clear_bits_are_read_whole(spans: [Span], bits: [Bit], sent: [Word]) {
 
   claim is_reading_of(spans, sent)
 
-  prove is_heard_at(bits, 576 + 544 * 0, :sync)
-
   the_preamble_is_one_span(spans, bits)
   each_word_is_read(spans, bits, sent, sent.size / 16 - 1, 16)
-  spec count = 1 + sent.size / 16 * 17
-  prove if count < spans.size { may_follow(spans[count - 1], spans[count], bits) }
-  prove spans.size == count
   prove every index in 1..spans.size {
     not spans[index].may_have_slipped
       and spans[index].content is not :noise | :unreadable

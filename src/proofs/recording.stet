@@ -19,7 +19,6 @@ proof fn only_words_count(lines: [Line]) {
     only_words_count(lines[1..])
     only_its_word_counts(lines[0])
     prove file_of(lines) == spelled(lines[0]) + ['\n'] + file_of(lines[1..])
-    parts_join(spelled(lines[0]), '\n', file_of(lines[1..]))
     prove all_binary(lines) == binary(lines[0].word) + all_binary(lines[1..])
   }
 }
@@ -30,8 +29,5 @@ proof fn each_word_has_32_digits(lines: [Line]) {
     digit == digit_for(has_bit32(lines[at / 32].word, 31 - at % 32))
   }
 
-  if lines.last() is some(last) {
-    each_word_has_32_digits(lines[..lines.size - 1])
-    prove all_binary(lines) == all_binary(lines[..lines.size - 1]) + binary(last.word)
-  }
+  if lines.last() is some(last) { each_word_has_32_digits(lines[..lines.size - 1]) }
 }

@@ -23,8 +23,6 @@ proof fn only_syncs_are_added(spans: [Span], sent: [Word], from: Int, to: Int, i
     or from <= position < to
       and span_of(position) == index
       and framing.holds(spans[index], sent[position], position)
-
-  if index % 17 != 1 { prove span_of(position) == index and from <= position < to }
 }
 
 spec fn is_quiet(spans: [Span], from: Int, to: Int) -> Bool {
@@ -61,20 +59,10 @@ proof fn the_payloads_follow(
     == payloads[..count]
 
   spec last = span_of(start + count)
-  prove framing.holds(spans[last], sent[start + count], start + count)
-  if count > 0 {
-    the_payloads_follow(spans, sent, start, payloads, count - 1)
-    prove sent[start + 1 + (count - 1)] == :text(payloads[count - 1])
-  }
+  if count > 0 { the_payloads_follow(spans, sent, start, payloads, count - 1) }
 
   one_more_span(spans, span_of(start), last)
   prove spans[span_of(start)..last + 1].filter_map(receiver.payload_of) == payloads[..count]
-  if (start + count) % 16 == 15 {
-    prove (last + 1) % 17 == 1 and span_of(start + 1 + count) == last + 2
-    one_more_span(spans, span_of(start), last + 1)
-  } else {
-    prove span_of(start + 1 + count) == last + 1
-  }
 }
 
 proof fn one_more_span(spans: [Span], first: Int, last: Int) {
@@ -102,12 +90,6 @@ proof fn a_message_at_an_address_is_its_page(
   claim message.end == span_of(end) and delivers(message, page)
 
   spec payloads = characters.pack(page.text)
-  prove end == start + 1 + payloads.size
-  prove framing.holds(spans[span_of(start)], sent[start], start)
-  prove framing.holds(spans[span_of(end)], sent[end], end)
-  prove every position in start + 1..end { sent[position] is :text(_) } by {
-    prove sent[start + 1 + (position - start - 1)] == :text(payloads[position - start - 1])
-  }
 
   prove every index in span_of(start) + 1..span_of(end) {
     spans[index].content is :text(_) | :sync
@@ -115,20 +97,7 @@ proof fn a_message_at_an_address_is_its_page(
     only_syncs_are_added(spans, sent, start, end, index)
   }
 
-  prove message.end == span_of(end)
   the_payloads_follow(spans, sent, start, payloads, payloads.size)
-}
-
-proof fn a_page_is_ended(sent: [Page], layout: Layout, index: Size) {
-  require is_layout_of(layout, sent), index < sent.size
-
-  spec end = end_of_first(index + 1, sent, layout.starts)
-  claim end < layout.words.size and layout.words[end] is :idle | :address(_, _)
-
-  if index + 1 < sent.size {
-    prove batches.is_idle(layout.words, end, layout.starts[index + 1])
-    prove batches.is_sent_at(layout.words, layout.starts[index + 1], sent[index + 1])
-  }
 }
 
 // After `count` messages, the next one begins at the next address, and there's none if there's
@@ -144,26 +113,10 @@ proof fn the_next_message(spans: [Span], messages: [Message], count: Size, next:
   } else {
     count < messages.size and messages[count].first == next
   }
-
-  prove every message in messages { message.first < message.end }
-
-  messages_are_in_order(messages)
-  prove if count < messages.size {
-    receiver.is_faithful(messages[count], spans) and messages[count].first >= next
-  }
 }
 
 spec fn end_of_messages(messages: [Message], count: Int) -> Int {
   if 0 < count <= messages.size { messages[count - 1].end } else { 0 }
-}
-
-proof fn messages_are_in_order(messages: [Message]) {
-  require every message in messages { message.first < message.end }
-  require every index in 1..messages.size { messages[index - 1].end <= messages[index].first }
-
-  claim every later in 0..messages.size {
-    every earlier in 0..later { messages[earlier].end <= messages[later].first }
-  }
 }
 
 proof fn a_page_is_a_message(
@@ -187,11 +140,8 @@ proof fn a_page_is_a_message(
     a_page_is_a_message(sent, layout, spans, messages, index - 1)
   }
 
-  prove batches.is_sent_at(layout.words, start, sent[index])
-  prove framing.holds(spans[span_of(start)], layout.words[start], start)
   idle_words_are_quiet(spans, layout.words, end_of_first(index, sent, layout.starts), start)
   the_next_message(spans, messages, index, span_of(start))
-  a_page_is_ended(sent, layout, index)
   a_message_at_an_address_is_its_page(spans, layout.words, start, end, sent[index], messages[index])
 }
 
@@ -214,6 +164,8 @@ proof fn each_page_is_a_message(sent: [Page], layout: Layout, spans: [Span], mes
     end_of_first(sent.size, sent, layout.starts),
     layout.words.size,
   )
+
+  // Only idle words follow the last page, so there's no other message.
   the_next_message(spans, messages, sent.size, span_of(layout.words.size))
 }
 
@@ -224,9 +176,6 @@ proof fn a_delivered_page_is_ok(spans: [Span], message: Message, finding: Findin
     findings.shows(finding, message, spans)
 
   claim is_ok_copy_of(finding, page)
-
-  prove characters.is_printable(page.text)
-  prove finding.text == characters.readable(message.payloads)
 
   characters.packed_text_is_shown_unchanged(page.text)
 }

@@ -36,7 +36,6 @@ proof fn sorting_keeps_a_pagers_order(
   permutation_filter(sorted, written, entry => entry.1.address == address)
   permutation_sorted(own_sorted, own_written, (a, b) => a.0 < b.0)
   turns_are_ignored(sorted, address)
-  turns_are_ignored(written, address)
 }
 
 proof fn turns_are_ignored(entries: [(Int, Page)], address: Address) {
