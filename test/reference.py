@@ -42,6 +42,10 @@ def receive(words):
     return [(recipient, text_of(bits)) for recipient, bits in pages]
 
 
+def pages_for(pager, pages):
+    return [(to, text) for to, text in pages if to.startswith(f"{pager}/")]
+
+
 def rows(table):
     return [line.split() for line in table.split("\n\n")[0].splitlines()[1:]]
 
@@ -71,3 +75,13 @@ assert [(row[4], row[-1]) for row in heard] == sent
 
 # The plan and the recording agree on each page's start, airtime and address.
 assert [row[:5] for row in rows(run("plan", file))] == [row[:5] for row in heard]
+
+# With thousands of pages for a few pagers, each gets its urgent ones and then the rest, as written.
+pagers = [8, 9, 16, 1_200_003, 2_007_663, 2_007_672, 2_045_055, 2_045_064, 2_097_151]
+busy = [(rng.choice(["urgent", "routine"]), f"{rng.choice(pagers)}/{rng.randrange(4)}",
+         f"{number} #{'x' * rng.randrange(40)}") for number in range(5_000)]
+recording = run("encode", "\n".join(" ".join(page) for page in busy))
+sent = receive([int(line[:32], 2) for line in recording.splitlines()])
+written = [page[1:] for page in sorted(busy, key=lambda page: page[0] == "routine")]
+for pager in pagers:
+    assert pages_for(pager, sent) == pages_for(pager, written)
