@@ -9,7 +9,8 @@
   overtake each other. Pages for one address and priority don't, even where that would save air.
 
 ## Rules that must always hold
-1. Every address is sent in its own slot, where its pager is listening.
+1. Every address is sent in its own slot, where its pager is listening, and is decoded by the slot
+   that it was heard in, so a page isn't shown under a neighbor's address.
 2. Every urgent callout goes out before any routine notice.
 3. Every page goes out exactly once, with its own text, unchanged.
 4. A pager gets its pages of one priority in the order they were written, so "cancel" never
@@ -20,6 +21,9 @@
 7. A page that may have lost its end is never shown as whole.
 8. A word lost to a dropout is never shown as an address or as text, and the text after it never
    goes to the address before it.
+9. What `encode` sends, `decode` shows unchanged and `ok`, even with one flip in every word.
+10. Only preamble, sync words and idle words go unlisted. Every unreadable word is listed, and so is
+    every batch of the wrong length, even if its sync word is unreadable.
 
 ## Other rules
 - Addresses 2007664 to 2007671 and 2045056 to 2045063 are refused, since their words could be taken
@@ -32,6 +36,9 @@
 - Priority isn't sent, so `decode` can't show it. It reads every function's text as 7-bit characters.
 - `decode` drops NUL, ETX and EOT from the end of a text, and shows other controls as pictures, like ␊.
 - A recording may hold several transmissions, and needs no preamble. Inverted bits aren't recognized.
+- Bits between batches are judged 32 at a time. They're preamble if at most one in eight repeats the
+  bit before, and otherwise `no sync`.
 - A batch ends on time if a sync word with up to four flips comes next, or the recording ends there,
-  or its last word is idle and no readable word follows. A dropout isn't a readable word.
+  or its last word is idle and no readable word follows. A dropout isn't a readable word. A batch with
+  a second sync word among its words never ends on time.
 - A page's REPAIRS counts its own words. The total also counts sync and idle words.

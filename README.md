@@ -67,30 +67,49 @@ Addresses 0 to 7 could be taken for a dropout, so `plan` and `encode` refuse the
 A word that a dropout covers only in part can still look like another word.
 
 ## What's proved
-- The schedule has every page exactly once, and no routine page ahead of an urgent one. Reordering
-  never delays the end of the urgent pages, or of the last page.
+**Sending**
+- Each line of a file that isn't blank or a comment becomes one page, in order, or the file is refused.
+- The schedule has every page exactly once, and no routine page ahead of an urgent one. Each pager gets
+  its pages of one priority in the order they were written. Reordering never delays the end of the
+  urgent pages, or of the last page.
 - Each page is laid out in that order, with its address in its own slot, as soon as that comes round,
   and all of its text right behind. The rest is idle words, and each batch is led by a sync word.
-- Packed text unpacks to the same characters, and at most two NULs.
-- Every word that can be laid out in a batch is read rightly, with or without any one bit flipped, so
-  none is taken for a dropout. Any two flips make it unreadable.
-- The decoder accounts for every bit as a word, preamble or noise, and each address or text word that
-  it finds goes into exactly one message.
+  `encode` prints just that transmission, with its labels.
+
+**The trip from `encode` to `decode`** (src/round_trip.stet)
+- What `encode` prints reads back as the bits of the transmission.
+- From those bits, with up to one flip in every word, even the preamble's, the decoder finds just the
+  pages that were sent, in order. Each is `ok`, with its own address, function and text. This is about
+  one whole transmission, with nothing before or after it.
+- Two to four flips in a word make it unreadable.
+
+**Decoding any recording at all**
+- Every bit is in a word, preamble or noise. No readable sync word begins in preamble or noise, and in
+  each word's length of preamble, at most one bit in eight repeats the one before.
+- An address's lowest three bits are the slot that it was heard in, counted from its batch's sync word.
+- Every address, piece of text, unreadable word, stretch of noise and batch that didn't end on time is
+  listed, and nothing else is.
 - An address is given only the text words that follow it with no break. Nothing after an unreadable
-  word is given to the address before it, and a page that stops at one is never `ok`.
+  word is given to the address before it.
+- A page is `ok` just when it runs up to an idle word or an address, and every batch that it touches,
+  up to that word, ended on time. NOTES.md says what counts as on time.
 - A word in a batch that's all 0s or all 1s, or one flip from either, is unreadable and isn't a
   repair. It's never an address or text, and nothing after it is given to the address before it.
+- A page's text never has an ASCII control character.
+- `decode` exits with 0 only if it found a sync word and all that it listed is `ok`.
 
-These cover calls that return. Indexes and arithmetic that the compiler can't prove safe are checked
-at run time.
+The proofs stop at the list of findings that the table is made from. They cover calls that return.
+Indexes and arithmetic that the compiler can't prove safe are checked at run time, and so is the rule
+that a recording's labels have no line break.
 
 ## What's only tested
-- A pager's pages of one priority keep their written order.
+- Opening files, the command line, and reading a page's priority, address and text from its line.
+- Both tables, with their times and counts of repairs, and that `plan` agrees with `encode`.
 - With up to 16 pages of each priority, the search is exact, so no allowed order has fewer idle words.
   That's compared with trying every order of up to six. Longer lists may not get the best order.
-- Finding the batches and words in a recording, working out an address from its slot, and noticing
-  slipped bits.
-- That a dropout after a transmission leaves its pages `ok`.
-- Reading and writing both kinds of file, the commands that join the proved parts, the tables, and
-  the airtimes. A separate receiver in test/reference.py checks 20,000 pages. No real pager has been
-  tried.
+- That a batch which lost or gained bits doesn't seem to end on time.
+- That pages come through when a recording has several transmissions, a short preamble, or a dropout
+  after the end.
+- What's shown for text that has no address.
+- That the words are really POCSAG's. A separate receiver in test/reference.py checks 25,000 pages. No
+  real pager has been tried.
