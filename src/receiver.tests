@@ -51,8 +51,17 @@ test "a recording that ends within a page doesn't end the page" {
 }
 
 fn expect_only_own_text(sent: [Page], bits: [Bit]) {
-  for message in heard(bits) {
+  spans = framing.split(bits)
+  for message in gather(spans) {
     recipient = message.recipient else continue
+
+    // What's read behind a false sync word was never sent. It has to be doubted, and can't be
+    // right.
+    if spans[message.first].start % 32 != 0 {
+      expect spans[message.first].may_have_slipped
+      continue
+    }
+
     texts = sent
       .filter(page => recipient == (page.address, page.function))
       .map(page => characters.pack(page.text))
@@ -83,4 +92,10 @@ test "wherever the signal drops out, an address gets only its own text" (
   for flips in [0, 1] {
     expect_only_own_text(sent, with_dropouts(bits_of(sent), dropouts, flips))
   }
+}
+
+test "an address word that's taken for a lost sync word gives only doubted messages" {
+  sent = pages.parse("urgent 1022528/1\nroutine 8/0")
+  dropout = Dropout { first_word: 18, words: 1, level: 0, first_flip: 0 }
+  expect_only_own_text(sent, with_dropouts(bits_of(sent), [dropout], flips: 0))
 }
