@@ -100,3 +100,14 @@ test "a dropout has the same effect as any other unreadable word" (
     expect found(with_dropouts(bits, dropouts, flips)) == expected
   }
 }
+
+test "a pager that's called twice isn't taken for two sync words" {
+  // One bit into this address's word, there's a perfect sync word.
+  file = "urgent 1022528/1 Engine 2 respond\nurgent 1200004/1 Barn fire\nurgent 1022528/1 Cancel"
+  var bits = bits_of(pages.parse(file))
+  for at in [576, 577] { bits[at] ^= 1 }
+
+  trusted = found(bits).filter(finding => finding.status is :ok | :cut_off)
+  expect trusted
+    == [Finding { start: 1152, end: 1280, status: :ok, recipient: (1022528, 1), text: "Cancel" }]
+}
