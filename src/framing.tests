@@ -1,5 +1,8 @@
 import ./pages
-import ./samples { bits_of, bits_of_words }
+import ./samples { Sample, bits_of, bits_of_words, pages_of }
+
+type Few = List<Sample> where it.size <= 8
+type Shift = Int where 0 < it < 32
 
 // The first sync word is at bit 576, and the second at 1120.
 fn two_batches() -> List<Bit> { bits_of(pages.parse("urgent 15 Barn fire")) }
@@ -88,4 +91,25 @@ test "a batch that's cut short is doubted" {
 test "any bits at all are accounted for" (before: List<Bit>, cut: u16, after: List<Bit>) {
   bits = before + two_batches().first_items(cut % 2000) + after
   expect split(bits).sum(span => span.end - span.start) == bits.size
+}
+
+test "wherever a recording begins, no false sync word is trusted" (
+  samples: Few,
+  word: u8,
+  shift: Shift,
+  cut: u16,
+) {
+  // Every batch gets a copy of the sync word, across the same two of its words.
+  var bits = bits_of(pages_of(samples))
+  decoy = 32 * (1 + Int(word) % 15) + shift
+  for batch in 576..bits.size by 544 {
+    for at in batch..batch + 32 { bits[at + decoy] = bits[at] }
+  }
+
+  missed = 577 + Int(cut) % (bits.size - 577)
+  for span in split(bits[missed..]) {
+    if span.place is not none {
+      expect span.may_have_slipped or (missed + span.start) % 32 == 0
+    }
+  }
 }
