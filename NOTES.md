@@ -41,4 +41,7 @@
 - A batch ends on time if a sync word with up to four flips comes next, or the recording ends there,
   or its last word is idle and no readable word follows. A dropout isn't a readable word. A batch with
   a second sync word among its words never ends on time.
+- Parts of two words can spell a sync word. So a batch with a sync or idle word lying across its own
+  words is `bad length` too, unless it has an idle word of its own, or comes just after a trusted
+  batch or 544 bits of preamble.
 - A page's REPAIRS counts its own words. The total also counts sync and idle words.

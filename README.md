@@ -51,7 +51,7 @@ another.
 | unconfirmed | The page is in a batch of the wrong length, so its address or text may be wrong. |
 | no address | Text after a break, which could be anyone's. Where its characters begin is a guess. |
 | unreadable | A word that couldn't be repaired. |
-| bad length | A batch that wasn't seen to end on time. Bits may have been lost or gained. |
+| bad length | A batch that wasn't seen to end on time, or whose sync word may be false. Bits may have been lost or gained. |
 | no sync | Bits that are neither preamble nor in any batch that could be found. |
 
 The exit code is 1 if any line isn't `ok` or no batch is found, 2 for bad input, and 3 if the output
@@ -87,12 +87,13 @@ A word that a dropout covers only in part can still look like another word.
 - Every bit is in a word, preamble or noise. No readable sync word begins in preamble or noise, and in
   each word's length of preamble, at most one bit in eight repeats the one before.
 - An address's lowest three bits are the slot that it was heard in, counted from its batch's sync word.
-- Every address, piece of text, unreadable word, stretch of noise and batch that didn't end on time is
+- Every address, piece of text, unreadable word, stretch of noise and batch that isn't trusted is
   listed, and nothing else is.
 - An address is given only the text words that follow it with no break. Nothing after an unreadable
   word is given to the address before it.
 - A page is `ok` just when it runs up to an idle word or an address, and every batch that it touches,
-  up to that word, ended on time. NOTES.md says what counts as on time.
+  up to that word, is trusted: it ended on time, and its sync word isn't in doubt. NOTES.md says what
+  counts as either.
 - A word in a batch that's all 0s or all 1s, or one flip from either, is unreadable and isn't a
   repair. It's never an address or text, and nothing after it is given to the address before it.
 - A page's text never has an ASCII control character.
@@ -107,7 +108,8 @@ that a recording's labels have no line break.
 - Both tables, with their times and counts of repairs, and that `plan` agrees with `encode`.
 - With up to 16 pages of each priority, the search is exact, so no allowed order has fewer idle words.
   That's compared with trying every order of up to six. Longer lists may not get the best order.
-- That a batch which lost or gained bits doesn't seem to end on time.
+- That a batch which lost or gained bits doesn't seem to end on time, and that a false sync word is
+  doubted.
 - That pages come through when a recording has several transmissions, a short preamble, or a dropout
   after the end.
 - What's shown for text that has no address.

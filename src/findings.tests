@@ -111,3 +111,13 @@ test "a pager that's called twice isn't taken for two sync words" {
   expect trusted
     == [Finding { start: 1152, end: 1280, status: :ok, recipient: (1022528, 1), text: "Cancel" }]
 }
+
+test "a real batch with a false sync word in it is still trusted" {
+  // These pages fill their batches, so the preamble has to vouch for the first, and that for the
+  // next.
+  full = bits_of(pages.parse("urgent 1022528/1 {"x".repeat(42)}\n".repeat(3)))
+  expect statuses(full) == [:ok, :ok, :ok]
+
+  // With no preamble, an idle word does.
+  expect statuses(bits_of(pages.parse("urgent 1022528/1 Go"))[576..]) == [:ok]
+}

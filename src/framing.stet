@@ -8,6 +8,7 @@ part proofs/framing
 
 const batch_bits = (1 + batch_words) * word_bits
 const sync_codeword = Word.sync.codeword()
+const idle_codeword = Word.idle.codeword()
 
 // A sync word that's due is still recognized with this many flips, though it counts as unreadable.
 // Every other codeword is at least six bits from it, so none that can be repaired is this close.
@@ -32,7 +33,7 @@ pub data Span {
   content: Content,
   place: Place? = none,  // This is none between batches.
   is_repaired: Bool = false,
-  may_have_slipped: Bool = false,  // Its batch didn't end on time.
+  may_have_slipped: Bool = false,  // Its batch didn't end on time, or may be out of step.
 }
 
 pub fn split(bits: [Bit]) -> List<Span> {
@@ -58,8 +59,12 @@ pub spec fn accounts_for(spans: [Span], bits: [Bit], end: Int) -> Bool {
   if spans.size == 0 { return end == 0 }
   spans[0].start == 0
     and (spans[0].place is none or resembles_sync(bits, 0, flips: 1))
+    and is_doubted_rightly(spans[0], false, bits)
     and spans[spans.size - 1].end == end
     and every index in 1..spans.size { may_follow(spans[index - 1], spans[index], bits) }
+    and every index in 1..spans.size {
+      is_doubted_rightly(spans[index], is_trusted(spans[index - 1]), bits)
+    }
     and every span in spans {
       span.start < span.end <= bits.size and is_true_to(span, bits)
     }
@@ -70,10 +75,21 @@ spec fn may_follow(earlier: Span, later: Span, bits: [Bit]) -> Bool {
   earlier.end == later.start and match (earlier.place, later.place) {
     (none, none) => earlier.content != later.content and (earlier.end - earlier.start) % 32 == 0
     (none, some(place)) => place == 0 and resembles_sync(bits, later.start, flips: 1)
-    (some(place), some(next)) => next == place + 1 or next == 0 and ends_batch(earlier)
+    (some(place), some(next)) => next == place + 1
+        and later.may_have_slipped == earlier.may_have_slipped
+      or next == 0 and ends_batch(earlier)
     (some(_), none) => ends_batch(earlier) and not resembles_sync(bits, later.start, flips: 4)
   }
 }
+
+// A batch is trusted just when it ends on time, and it's in step or follows one that's trusted.
+spec fn is_doubted_rightly(span: Span, follows_trusted: Bool, bits: [Bit]) -> Bool {
+  span.place != 0
+    or is_trusted(span)
+      == (is_on_time(bits, span.start) and (follows_trusted or is_in_step(bits, span.start)))
+}
+
+fn is_trusted(span: Span) -> Bool { span.place is not none and not span.may_have_slipped }
 
 spec fn ends_batch(span: Span) -> Bool {
   span.place is some(place) and (place == 16 or span.may_have_slipped)
@@ -90,7 +106,7 @@ spec fn is_true_to(span: Span, bits: [Bit]) -> Bool {
     and batch >= 0
     and resembles_sync(bits, batch, flips: 4)
     and (place == 0 or not resembles_sync(bits, span.start, flips: 1))
-    and span.may_have_slipped == not is_on_time(bits, batch)
+    and (span.may_have_slipped or is_on_time(bits, batch))
     and is_read_rightly(span, place, bits)
 }
 
@@ -196,7 +212,11 @@ fn read_word(bits: [Bit], at: Size) -> (Word, Bool)? {
 }
 
 fn resembles_sync(bits: [Bit], at: Size, flips: Int = sync_tolerance) -> Bool {
-  word_at(bits, at) is some(word) and distance(word, sync_codeword) <= flips
+  resembles(bits, at, sync_codeword, flips)
+}
+
+fn resembles(bits: [Bit], at: Size, codeword: u32, flips: Int = 1) -> Bool {
+  word_at(bits, at) is some(word) and distance(word, codeword) <= flips
 }
 
 // Where the next readable sync word begins, or else the end of the recording.
@@ -230,6 +250,49 @@ fn ends_on_time(bits: [Bit], start: Size) -> Bool {
   read_word(bits, end - word_bits) is some((:idle, _)) and read_word(bits, end) is none
 }
 
+// Parts of two words can spell a sync word. The batch that seems to follow it is out of step, so
+// the real sync and idle words lie across its own. A real batch can seem to have those too, but
+// then a preamble or an idle word vouches for it.
+fn is_in_step(bits: [Bit], start: Size) -> Bool {
+  has_idle_word(bits, start)
+    or follows_preamble(bits, start)
+    or not (has_stray(bits, start, sync_codeword) or has_stray(bits, start, idle_codeword))
+}
+
+fn has_idle_word(bits: [Bit], start: Size) -> Bool {
+  for place in 1..=batch_words {
+    if resembles(bits, start + place * word_bits, idle_codeword) { return true }
+  }
+
+  false
+}
+
+// Text can alternate too, but not for the length of a batch.
+fn follows_preamble(bits: [Bit], start: Size) -> Bool {
+  require start <= bits.size
+
+  claim result
+    == (start >= 544
+      and every word in 0..17 { alternates(bits, start - 32 * word - 32, start - 32 * word) })
+
+  if start < batch_bits { return false }
+  for word in 0..1 + batch_words {
+    end = start - word * word_bits
+    if not begins_alternating(bits, end - word_bits, end) { return false }
+  }
+
+  true
+}
+
+// The codeword begins partway through one of the words of the batch at `start`.
+fn has_stray(bits: [Bit], start: Size, codeword: u32) -> Bool {
+  for offset in 0..batch_bits {
+    if offset % word_bits != 0 and resembles(bits, start + offset, codeword) { return true }
+  }
+
+  false
+}
+
 // Reads the batch whose sync word is at `start`, and returns where its last word ends.
 fn add_batch(edit spans: List<Span>, bits: [Bit], start: Size) -> Size {
   require start + word_bits <= bits.size
@@ -241,7 +304,9 @@ fn add_batch(edit spans: List<Span>, bits: [Bit], start: Size) -> Size {
   claim start < result <= bits.size and accounts_for(spans, bits, result)
   claim is_between_batches(spans)
 
-  may_have_slipped = not ends_on_time(bits, start)
+  follows_trusted = spans.last() is some(before) and is_trusted(before)
+  may_have_slipped =
+    not (ends_on_time(bits, start) and (follows_trusted or is_in_step(bits, start)))
   limit = if may_have_slipped { find_sync(bits, start + word_bits) } else { bits.size }
   count = min(limit - start, batch_bits) / word_bits
   for place in 0..count {

@@ -171,7 +171,7 @@ proof fn the_preamble_is_one_span(spans: [Span], bits: [Bit]) {
   require accounts_for(spans, bits, bits.size)
 
   claim spans.size > 1 and spans[0].content == :preamble and not spans[0].may_have_slipped
-  claim spans[1].start == 576 and spans[1].place == 0
+  claim spans[1].start == 576 and spans[1].place == 0 and is_in_step(bits, 576)
 
   prove spans[0].place is none and is_gap(spans[0], bits)
   prove spans[0].end <= 576 and spans.size > 1
