@@ -121,3 +121,9 @@ test "a real batch with a false sync word in it is still trusted" {
   // With no preamble, an idle word does.
   expect statuses(bits_of(pages.parse("urgent 1022528/1 Go"))[576..]) == [:ok]
 }
+
+test "a recording of a fixed length that gains a bit has no made-up page that's ok" {
+  bits = bits_of(pages.parse("urgent 1200000/1 Engine 2 respond"))
+  changed = bits[..609] + bits[608..bits.size - 1]
+  expect not statuses(changed).has(:ok) and statuses(changed).has(:bad_length)
+}
