@@ -1,10 +1,11 @@
 import ./batches
 import ./pages
 import ./recording { Bit }
-import ./samples { Dropout, Sample, bits_of, pages_of, with_dropouts }
+import ./samples { Dropout, Sample, bits_of, bits_of_words, pages_of, with_dropouts }
 
 type Few = List<Sample> where it.size <= 8
 type Slip = Int where 1 <= it <= 100
+type PartOfAWord = Int where 0 < it < 32
 type Flip = Int where 0 <= it <= 32  // 32 leaves a word alone.
 
 fn found(bits: [Bit]) -> List<Finding> { in_recording(framing.split(bits)) }
@@ -126,4 +127,24 @@ test "a recording of a fixed length that gains a bit has no made-up page that's 
   bits = bits_of(pages.parse("urgent 1200000/1 Engine 2 respond"))
   changed = bits[..609] + bits[608..bits.size - 1]
   expect not statuses(changed).has(:ok) and statuses(changed).has(:bad_length)
+}
+
+test "a slip ahead of a whole idle word is seen, even if the recording keeps its length" (
+  samples: Few,
+  place: u16,
+  count: PartOfAWord,
+  filler: Bit?,
+) {
+  sent = batches.lay_out(pages_of(samples)).words
+  bits = bits_of_words(sent)
+  last_batch = bits.size - 544
+  at = last_batch + 32 + place % (14 * 32 - count)
+  changed = match filler {
+    some(bit) => bits[..at] + bits[at + count..] + List.filled(count, bit)
+    none if sent[sent.size - 2] == :idle => bits[..at + count] + bits[at..bits.size - count]
+    none => return  // A gain would push the only idle word over the end.
+  }
+
+  listed = found(changed).filter(finding => finding.end > last_batch).map(finding => finding.status)
+  expect listed.has(:bad_length) and not listed.has(:ok) and not listed.has(:cut_off)
 }
