@@ -34,9 +34,10 @@ pub spec fn is_sent_at(sent: [Word], start: Size, page: Page) -> Bool {
     and every index, payload in payloads { sent[start + 1 + index] == :text(payload) }
 }
 
-// The words fill at least one batch, and none can be taken for a sync word or for anything else.
+// The words fill whole batches and end with an idle word. None can be taken for a sync word or for
+// anything else.
 pub spec fn can_be_sent(sent: [Word]) -> Bool {
-  sent.size > 0
+  sent.last() == :idle
     and sent.size % 16 == 0
     and every word in sent { word != :sync and words.is_distinct(word) }
 }

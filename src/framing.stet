@@ -139,13 +139,14 @@ spec fn repeats_in(bits: [Bit], from: Int, to: Int) -> Int {
   repeats_in(bits, from, to - 1) + if bits.get(to - 1) == bits.get(to - 2) { 1 } else { 0 }
 }
 
-// The batch at `start` has no second sync word. Then the recording ends, or another batch begins,
-// or its last word is idle and no readable word follows.
+// The batch at `start` has no second sync word. Then another batch begins, or its last word is idle
+// and no readable word follows, or the recording ends with no idle word out of step.
 spec fn is_on_time(bits: [Bit], start: Size) -> Bool {
   end = start + 17 * 32
   if end > bits.size { return false }
   has_stopped = read_word(bits, end - 32) is some((:idle, _)) and read_word(bits, end) is none
-  (end == bits.size or resembles_sync(bits, end, flips: 4) or has_stopped)
+  has_run_out = end == bits.size and not has_stray(bits, start, idle_codeword)
+  (resembles_sync(bits, end, flips: 4) or has_stopped or has_run_out)
     and every place in 1..17 { not resembles_sync(bits, start + 32 * place, flips: 1) }
 }
 
@@ -244,7 +245,10 @@ fn ends_on_time(bits: [Bit], start: Size) -> Bool {
     if resembles_sync(bits, at, flips: 1) { return false }
   }
 
-  if end == bits.size or resembles_sync(bits, end) { return true }
+  if resembles_sync(bits, end) { return true }
+
+  // A recorder that takes a fixed number of bits stops here even after a slip.
+  if end == bits.size and not has_stray(bits, start, idle_codeword) { return true }
 
   // Otherwise the transmitter has to have stopped here, just after an idle word.
   read_word(bits, end - word_bits) is some((:idle, _)) and read_word(bits, end) is none

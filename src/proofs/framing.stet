@@ -143,7 +143,7 @@ proof fn the_preamble_is_clear(bits: [Bit], on_air: [u32], flips: [Int]) {
 
 // Every word can be read where it was sent. What's left to show is that `split` looks there.
 spec fn is_clear(bits: [Bit], sent: [Word]) -> Bool {
-  sent.size > 0
+  sent.last() == :idle
     and sent.size % 16 == 0
     and bits.size == 576 + sent.size / 16 * 544
     and has_clear_preamble(bits)
