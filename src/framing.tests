@@ -51,6 +51,10 @@ test "a batch is found with any amount of preamble" {
   expect picture(two_batches()[576..]) == "S..............AtSttt............."
 }
 
+test "a flip at the end of a preamble that was joined late isn't noise" {
+  expect picture(with_flips(570, 1)[20..]) == "PS..............AtSttt............."
+}
+
 test "a word's length of preamble may have two flips, but with three it's noise" {
   var bits = two_batches()
   for at in [66, 70] { bits[at] ^= 1 }
