@@ -55,6 +55,14 @@ test "a flip at the end of a preamble that was joined late isn't noise" {
   expect picture(with_flips(570, 1)[20..]) == "PS..............AtSttt............."
 }
 
+test "no single flip matters, in a preamble of any length from a word up" {
+  before = each(List<Bit>(), two_batches())
+  length = each(32..96)
+  for at in 576 - length..576 {
+    expect picture(before + with_flips(at, 1)[576 - length..]) == picture(before + two_batches())
+  }
+}
+
 test "a word's length of preamble may have two flips, but with three it's noise" {
   var bits = two_batches()
   for at in [66, 70] { bits[at] ^= 1 }
