@@ -37,7 +37,7 @@
 - `decode` drops NUL, ETX and EOT from the end of a text, and shows other controls as pictures, like ␊.
 - A recording may hold several transmissions, and needs no preamble. Inverted bits aren't recognized.
 - Bits between batches are judged 32 at a time. They're preamble if at most one in eight repeats the
-  bit before, and otherwise `no sync`.
+  bit before, and otherwise `no sync`. A shorter last piece is also preamble if the last 32 bits are.
 - A batch ends on time if a sync word with up to four flips comes next, or its last word is idle and no
   readable word follows, or the recording ends there and no idle word lies across the batch's own words.
   A dropout isn't a readable word. A batch with a second sync word among its words never ends on time.

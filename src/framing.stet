@@ -110,21 +110,28 @@ spec fn is_true_to(span: Span, bits: [Bit]) -> Bool {
     and is_read_rightly(span, place, bits)
 }
 
-// No readable sync word begins in it. Each word's length of it alternates if it's preamble, and
-// none does if it's noise.
+// No readable sync word begins in it. Each word's length of it is like preamble if it's preamble,
+// and none is if it's noise.
 spec fn is_gap(span: Span, bits: [Bit]) -> Bool {
   span.content is :preamble | :noise
     and not (span.is_repaired or span.may_have_slipped)
     and has_no_sync(bits, span.start, span.end)
     and every at in span.start..span.end {
       if (at - span.start) % 32 == 0 {
-        alternates(bits, at, min(at + 32, span.end)) == (span.content == :preamble)
+        is_like_preamble(bits, at, span.end) == (span.content == :preamble)
       }
     }
 }
 
 spec fn has_no_sync(bits: [Bit], from: Size, to: Size) -> Bool {
   every at in from..to { not resembles_sync(bits, at, flips: 1) }
+}
+
+// The word's length from `at` alternates. If less is left, it may be judged with the bits before
+// it.
+spec fn is_like_preamble(bits: [Bit], at: Int, to: Int) -> Bool {
+  end = min(at + 32, to)
+  alternates(bits, at, end) or end >= 32 and alternates(bits, end - 32, end)
 }
 
 spec fn alternates(bits: [Bit], from: Int, to: Int) -> Bool {
@@ -282,7 +289,7 @@ fn follows_preamble(bits: [Bit], start: Size) -> Bool {
   if start < batch_bits { return false }
   for word in 0..1 + batch_words {
     end = start - word * word_bits
-    if not begins_alternating(bits, end - word_bits, end) { return false }
+    if not is_alternating(bits, end - word_bits, end) { return false }
   }
 
   true
@@ -368,7 +375,7 @@ fn add_gap(edit spans: List<Span>, bits: [Bit], from: Size, to: Size) {
         and last.place is none
         and (start == to
           or (last.end - last.start) % 32 == 0
-            and (last.content == :preamble) != alternates(bits, start, min(start + 32, to)))
+            and (last.content == :preamble) != is_like_preamble(bits, start, to))
     }
 
     span = gap_span(bits, start, to)
@@ -386,12 +393,12 @@ fn gap_span(bits: [Bit], start: Size, to: Size) -> Span {
   claim result.place is none and is_gap(result, bits)
   claim if result.end < to {
     (result.end - start) % 32 == 0
-      and alternates(bits, result.end, min(result.end + 32, to)) != (result.content == :preamble)
+      and is_like_preamble(bits, result.end, to) != (result.content == :preamble)
   }
 
-  is_preamble = begins_alternating(bits, start, to)
+  is_preamble = begins_like_preamble(bits, start, to)
   var end = min(start + word_bits, to)
-  while end < to and begins_alternating(bits, end, to) == is_preamble {
+  while end < to and begins_like_preamble(bits, end, to) == is_preamble {
     invariant start < end <= to and (end == to or (end - start) % 32 == 0)
 
     end = min(end + word_bits, to)
@@ -400,19 +407,28 @@ fn gap_span(bits: [Bit], start: Size, to: Size) -> Span {
   Span { start, end, content: if is_preamble { :preamble } else { :noise } }
 }
 
-// One bit in eight may repeat the one before, which allows two flips in a word's length.
-fn begins_alternating(bits: [Bit], from: Size, to: Size) -> Bool {
+// A few bits on their own have no room for a flip, so they're also tried with the ones before them.
+fn begins_like_preamble(bits: [Bit], from: Size, to: Size) -> Bool {
   require from < to <= bits.size
 
-  claim result == alternates(bits, from, min(from + 32, to))
+  claim result == is_like_preamble(bits, from, to)
 
   end = min(from + word_bits, to)
+  is_alternating(bits, from, end) or end >= word_bits and is_alternating(bits, end - word_bits, end)
+}
+
+// One bit in eight may repeat the one before, which allows two flips in a word's length.
+fn is_alternating(bits: [Bit], from: Size, to: Size) -> Bool {
+  require from < to <= bits.size
+
+  claim result == alternates(bits, from, to)
+
   var repeats = 0
-  for at in from + 1..end {
+  for at in from + 1..to {
     if bits[at] == bits[at - 1] { repeats += 1 }
   }
 
-  repeats * 8 <= end - from
+  repeats * 8 <= to - from
 }
 
 // So the word that leads a batch is never read as text, or as an address, which would have no slot.
