@@ -270,3 +270,12 @@ test "addresses that could be taken for a dropout are refused" with scenarios {
       == refusal("line 2: addresses 0 to 7 are reserved, since they could be taken for a dropout")
   })
 }
+
+const lone_return_message = "a comment has to end with LF or CR LF, and not with CR alone"
+
+test "a comment that ends with CR alone doesn't swallow a callout" with scenarios {
+  with_tool(() => {
+    expect run_command(each("plan", "encode"), input: "routine 9 Drill\n# Tuesday\rurgent 8 Fire\n")
+      == refusal("line 2: {lone_return_message}")
+  })
+}
