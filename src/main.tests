@@ -279,3 +279,26 @@ test "a comment that ends with CR alone doesn't swallow a callout" with scenario
       == refusal("line 2: {lone_return_message}")
   })
 }
+
+test "however a comment ends, what follows it is read, or the file is refused" with scenarios {
+  (ending, is_accepted) = each(
+    ("\n", true),
+    ("\r\n", true),
+    ("\r \r\n", true),
+    ("\n\r", true),
+    ("\r", false),
+    ("\r\r ", false),
+  )
+  comment = each("#", "  # Tuesday", "# one # two")
+  command = each("plan", "encode", "decode")
+  with_tool(() => {
+    part = if command == "decode" { run_command("encode pages").stdout } else { two_pages }
+    expected = if is_accepted {
+      run_command(command, input: part + part)
+    } else {
+      refusal("line {part.lines().size + 1}: {lone_return_message}")
+    }
+
+    expect run_command(command, input: "{part}{comment}{ending}{part}") == expected
+  })
+}
