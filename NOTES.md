@@ -31,6 +31,8 @@
 - A file with a bad line, or with no pages, sends nothing. The first bad line is named.
 - In a file of pages, # begins a comment only at the start of a line. A priority may be in any case,
   and the blanks around a text are dropped.
+- Lines end with LF or CR LF. In either kind of file, a comment that goes on past a lone CR is refused,
+  ahead of any other mistake, since it could hide a page.
 - A transmission is 576 bits of preamble and then whole batches. It always ends with an idle word,
   even if that takes another batch.
 - Priority isn't sent, so `decode` can't show it. It reads every function's text as 7-bit characters.

@@ -36,7 +36,21 @@ fn read(file: cli.FileOrDash?) -> List<u8> {
     fail BadInput { message: "{e}" }
   }
 
+  check_comments(contents)
   contents.strip_prefix("\u{FEFF}") else contents  // Some editors begin a file with this mark.
+}
+
+// A comment runs up to an LF. If it has a CR, an editor may show the rest as a line of its own.
+fn check_comments(contents: [u8]) {
+  var number = 0
+  for line in contents.split('\n') {
+    number += 1
+    if line.cut('#').1 is some(comment) and comment.trim_end().has('\r') {
+      fail BadInput {
+        message: "line {number}: a comment has to end with LF or CR LF, and not with CR alone",
+      }
+    }
+  }
 }
 
 fn read_pages(file: cli.FileOrDash?) -> List<Page> {
