@@ -44,3 +44,10 @@ test "any bytes as text are kept exactly, or refused" (bytes: List<u8>) {
     expect parse(file) fails BadLine { number: 1, problem: :bad_text }
   }
 }
+
+test "the range that's given for a bad address is the range that's accepted" {
+  [lowest, highest] = Problem.bad_address.message.words().filter_map(word => word.to_int())
+    else panic("the message gives a range")
+  for address in [lowest, highest] { expect parse("urgent {address}")[0].address == address }
+  for address in [lowest - 1, highest + 1] { expect parse("urgent {address}") fails BadLine { .. } }
+}
