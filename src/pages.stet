@@ -23,7 +23,7 @@ pub fn Page.word_count(self) -> Int { 1 + characters.payload_count(@text.size) }
 
 pub table Problem  | message: Str {
   bad_priority     | "a page begins with urgent or routine"
-  bad_address      | "the address has to be a number from 0 to 2097151"
+  bad_address      | "the address has to be a number from 8 to 2097151"
   reserved_address | "that address is reserved for the sync or idle word"
   dropout_address  | "addresses 0 to 7 are reserved, since they could be taken for a dropout"
   bad_function     | "the function after the / has to be 0, 1, 2 or 3"
