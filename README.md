@@ -69,6 +69,7 @@ A word that a dropout covers only in part can still look like another word.
 ## What's proved
 **Sending**
 - Each line of a file that isn't blank or a comment becomes one page, in order, or the file is refused.
+  A line that's named as a bad page is one that can't be read as a page.
 - The schedule has every page exactly once, and no routine page ahead of an urgent one. Each pager gets
   its pages of one priority in the order they were written. Reordering never delays the end of the
   urgent pages, or of the last page.
@@ -96,6 +97,7 @@ A word that a dropout covers only in part can still look like another word.
   counts as either.
 - A word in a batch that's all 0s or all 1s, or one flip from either, is unreadable and isn't a
   repair. It's never an address or text, and nothing after it is given to the address before it.
+- A page's airtime runs from the start of its address word to the end of its last word.
 - A page's text never has an ASCII control character.
 - `decode` exits with 0 only if it found a sync word and all that it listed is `ok`.
 

@@ -96,9 +96,19 @@ pub spec fn shows(finding: Finding, message: Message, spans: [Span]) -> Bool {
     or characters.readable(message.payloads) returns _
       and finding.text == characters.readable(message.payloads)
   finding.start == spans[message.first].start
+    and ends_with_last_word(finding, message, spans)
     and finding.recipient == message.recipient
     and deserves(finding.status, message, spans)
     and has_its_text
+}
+
+// Its airtime runs to the end of its last address or text word.
+spec fn ends_with_last_word(finding: Finding, message: Message, spans: [Span]) -> Bool {
+  any last in message.first..min(message.end, spans.size) {
+    finding.end == spans[last].end
+      and spans[last].content != :sync
+      and every later in last + 1..min(message.end, spans.size) { spans[later].content == :sync }
+  }
 }
 
 // A page is ok just when its end was heard, and no word up to that one may have slipped.

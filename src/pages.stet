@@ -78,6 +78,13 @@ pub fn parse(file: [u8]) -> List<Page> {
       and every index, page in result { page == parse_page(written[index].trim()) }
   }
 
+  // A file is only refused for a mistake in the line that's named.
+  claim if fails BadLine { number: named, .. } {
+    file.parts('\n').get(named - 1) is some(line)
+      and has_page(line)
+      and not (parse_page(line.trim()) returns _)
+  }
+
   var pages = List<Page>(), number = 0
   for untrimmed in file.split('\n') {
     number += 1
