@@ -124,12 +124,13 @@ test "a real batch with a false sync word in it is still trusted" {
 }
 
 test "a recording of a fixed length that gains a bit has no made-up page that's ok" {
-  bits = bits_of(pages.parse("urgent 1200000/1 Engine 2 respond"))
+  more = each("", "urgent 1200003/1 Cancel, stand down")  // This leaves just one idle word.
+  bits = bits_of(pages.parse("urgent 1200000/1 Engine 2 respond\n{more}"))
   changed = bits[..609] + bits[608..bits.size - 1]
   expect not statuses(changed).has(:ok) and statuses(changed).has(:bad_length)
 }
 
-test "a slip ahead of a whole idle word is seen, even if the recording keeps its length" (
+test "a slip ahead of an idle word is seen, even if the recording keeps its length" (
   samples: Few,
   place: u16,
   count: PartOfAWord,
@@ -141,8 +142,9 @@ test "a slip ahead of a whole idle word is seen, even if the recording keeps its
   at = last_batch + 32 + place % (14 * 32 - count)
   changed = match filler {
     some(bit) => bits[..at] + bits[at + count..] + List.filled(count, bit)
-    none if sent[sent.size - 2] == :idle => bits[..at + count] + bits[at..bits.size - count]
-    none => return  // A gain would push the only idle word over the end.
+    none if sent[sent.size - 2] == :idle or count <= 16 =>
+      bits[..at + count] + bits[at..bits.size - count]
+    none => return  // Most of the only idle word would go over the end. See NOTES.md.
   }
 
   listed = found(changed).filter(finding => finding.end > last_batch).map(finding => finding.status)
