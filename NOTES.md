@@ -41,8 +41,9 @@
 - Bits between batches are judged 32 at a time. They're preamble if at most one in eight repeats the
   bit before, and otherwise `no sync`. A shorter last piece is also preamble if the last 32 bits are.
 - A batch ends on time if a sync word with up to four flips comes next, or its last word is idle and no
-  readable word follows, or the recording ends there and no idle word lies across the batch's own words.
-  A dropout isn't a readable word. A batch with a second sync word among its words never ends on time.
+  readable word follows, or the recording ends there and no idle word, or at least its first half at
+  the very end, lies across the batch's own words. A dropout isn't a readable word.
+  A batch with a second sync word among its words never ends on time.
 - Parts of two words can spell a sync word. So a batch with a sync or idle word lying across its own
   words is `bad length` too, unless it has an idle word of its own, or comes just after a trusted
   batch or 544 bits of preamble.

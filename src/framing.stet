@@ -152,7 +152,8 @@ spec fn is_on_time(bits: [Bit], start: Size) -> Bool {
   end = start + 17 * 32
   if end > bits.size { return false }
   has_stopped = read_word(bits, end - 32) is some((:idle, _)) and read_word(bits, end) is none
-  has_run_out = end == bits.size and not has_stray(bits, start, idle_codeword)
+  has_run_out =
+    end == bits.size and not (has_stray(bits, start, idle_codeword) or ends_inside_idle_word(bits))
   (resembles_sync(bits, end, flips: 4) or has_stopped or has_run_out)
     and every place in 1..17 { not resembles_sync(bits, start + 32 * place, flips: 1) }
 }
@@ -255,10 +256,25 @@ fn ends_on_time(bits: [Bit], start: Size) -> Bool {
   if resembles_sync(bits, end) { return true }
 
   // A recorder that takes a fixed number of bits stops here even after a slip.
-  if end == bits.size and not has_stray(bits, start, idle_codeword) { return true }
+  if end == bits.size
+      and not (has_stray(bits, start, idle_codeword) or ends_inside_idle_word(bits)) {
+    return true
+  }
 
   // Otherwise the transmitter has to have stopped here, just after an idle word.
   read_word(bits, end - word_bits) is some((:idle, _)) and read_word(bits, end) is none
+}
+
+// The recording stops partway through an idle word, with at least half of it heard.
+fn ends_inside_idle_word(bits: [Bit]) -> Bool {
+  require bits.size >= word_bits
+
+  last = word_at(bits, bits.size - word_bits) else panic("there's a whole word")
+  for missing in 1..=word_bits / 2 {
+    if (last ^ (idle_codeword >> missing)) <<% missing == 0 { return true }
+  }
+
+  false
 }
 
 // Parts of two words can spell a sync word. The batch that seems to follow it is out of step, so
