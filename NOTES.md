@@ -7,8 +7,24 @@
 - SPEC.md doesn't say what a recording is. Here it's a text file of 0s and 1s, and not audio.
 - SPEC.md lets pages be reordered, and doesn't say how far. Urgent pages for different addresses may
   overtake each other. Pages for one address and priority don't, even where that would save air.
+- A dropout that covers part of a word can make an `ok` page that nobody sent, or change a text with
+  exit code 0. Of 6,000 dropouts of 8 to 200 bits, 11 gave a wrong `ok` page, 2 of them with exit
+  code 0. That's the limit that was agreed. Should the words on each side of an unreadable one be
+  doubted too? It would catch the longer dropouts, at the cost of some good pages.
+- A batch can slip and still have the right length. One bit may be lost and another gained (about one
+  such batch in nine has a wrong `ok` page), or a recording of a fixed length may slip by a whole
+  word, or gain enough to lose most of its only idle word. Should every page in a batch with an
+  unreadable word be `unconfirmed`? That would catch many of these. Today such a word spares the others.
+- After a finished transmission, random noise begins with a readable word about once in 70 times, and
+  so can one or two stray bits ahead of a sync word. The last batch's good pages are then `unconfirmed`.
+  Should a last idle word be enough? Then a batch that gained a whole word could pass.
+- A transmission's first sync word with two flips, or any with five or under a dropout, makes its whole
+  batch `no sync`. Should `decode` work out where it was from the batches around it, and show the pages?
+- A recording that stops in a later transmission's preamble exits with 0, and so does one with only
+  idle words. Should either fail?
 
 ## Rules that must always hold
+Rules 7, 8 and 10 are about damage that can be seen. README.md and the questions above give the limits.
 1. Every address is sent in its own slot, where its pager is listening, and is decoded by the slot
    that it was heard in, so a page isn't shown under a neighbor's address.
 2. Every urgent callout goes out before any routine notice.

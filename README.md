@@ -48,15 +48,19 @@ another.
 |-|-|
 | ok | The page was read to its end. |
 | cut off | The text is this address's, but there may have been more. |
-| unconfirmed | The page is in a batch of the wrong length, so its address or text may be wrong. |
+| unconfirmed | The page is in a `bad length` batch, so its address or text may be wrong. |
 | no address | Text after a break, which could be anyone's. Where its characters begin is a guess. |
 | unreadable | A word that couldn't be repaired. |
 | bad length | A batch that wasn't seen to end on time, or whose sync word may be false. Bits may have been lost or gained. |
 | no sync | Bits that are neither preamble nor in any batch that could be found. |
 
 The exit code is 1 if any line isn't `ok` or no batch is found, 2 for bad input, and 3 if the output
-couldn't be written. Five or more flips in one word can look like another word, and the loss of
-exactly a batch's worth of bits leaves no trace. POCSAG has no way to show either.
+couldn't be written. A closed pipe, as with `| head`, gives 141.
+
+Some damage can't be seen, so compare the pages with the plan as well. Five or more flips in one word
+can look like another word. The loss of exactly a batch's worth of bits leaves no trace, and nor does
+the loss of whole batches at either end of a transmission, unless that splits a page. A batch that
+slips but keeps its length, as when it loses one bit and gains another, can have wrong pages that are `ok`.
 
 ### Dropouts
 When the signal drops out, a recording has a stretch of only 0s or only 1s. So a word that's all 0s
@@ -69,7 +73,7 @@ A word that a dropout covers only in part can still look like another word.
 ## What's proved
 **Sending**
 - Each line of a file that isn't blank or a comment becomes one page, in order, or the file is refused.
-  A line that's named as a bad page is one that can't be read as a page.
+  A line is only refused as a bad page if it can't be read as one.
 - The schedule has every page exactly once, and no routine page ahead of an urgent one. Each pager gets
   its pages of one priority in the order they were written. Reordering never delays the end of the
   urgent pages, or of the last page.
@@ -82,11 +86,12 @@ A word that a dropout covers only in part can still look like another word.
 - From those bits, with up to one flip in every word, even the preamble's, the decoder finds just the
   pages that were sent, in order. Each is `ok`, with its own address, function and text. This is about
   one whole transmission, with nothing before or after it.
-- Two to four flips in a word make it unreadable.
+- Two to four flips in a word make it unreadable. If it's the first sync word, its batch isn't found.
 
 **Decoding any recording at all**
 - Every bit is in a word, preamble or noise. No readable sync word begins in preamble or noise, and in
-  each word's length of preamble, at most one bit in eight repeats the one before.
+  each word's length of preamble, at most one bit in eight repeats the one before. A shorter last
+  piece may be judged with the bits before it.
 - An address's lowest three bits are the slot that it was heard in, counted from its batch's sync word.
 - Every address, piece of text, unreadable word, stretch of noise and batch that isn't trusted is
   listed, and nothing else is.
@@ -106,7 +111,8 @@ Indexes and arithmetic that the compiler can't prove safe are checked at run tim
 that a recording's labels have no line break.
 
 ## What's only tested
-- Opening files, the command line, and reading a page's priority, address and text from its line.
+- Reading files, refusing a lone CR in a comment, the command line, and reading a page's priority,
+  address and text from its line.
 - Both tables, with their times and counts of repairs, and that `plan` agrees with `encode`.
 - With up to 16 pages of each priority, the search is exact, so no allowed order has fewer idle words.
   That's compared with trying every order of up to six. Longer lists may not get the best order.
