@@ -1,30 +1,10 @@
 # Notes
 
 ## Open questions
-- SPEC.md names no format. What it describes is POCSAG, so that's what is sent and read, with 7-bit
-  text. A "slot" in SPEC.md is a POCSAG frame, which has room for two codewords. Does the company
-  have numeric-only pagers too? Their 4-bit digits aren't supported.
-- SPEC.md doesn't say what a recording is. Here it's a text file of 0s and 1s, and not audio.
-- SPEC.md lets pages be reordered, and doesn't say how far. Urgent pages for different addresses may
-  overtake each other. Pages for one address and priority don't, even where that would save air.
-- A dropout that covers part of a word can make an `ok` page that nobody sent, or change a text with
-  exit code 0. Of 6,000 dropouts of 8 to 200 bits, 11 gave a wrong `ok` page, 2 of them with exit
-  code 0. That's the limit that was agreed. Should the words on each side of an unreadable one be
-  doubted too? It would catch the longer dropouts, at the cost of some good pages.
-- A batch can slip and still have the right length. One bit may be lost and another gained (about one
-  such batch in nine has a wrong `ok` page), or a recording of a fixed length may slip by a whole
-  word, or gain enough to lose most of its only idle word. Should every page in a batch with an
-  unreadable word be `unconfirmed`? That would catch many of these. Today such a word spares the others.
-- After a finished transmission, random noise begins with a readable word about once in 70 times, and
-  so can one or two stray bits ahead of a sync word. The last batch's good pages are then `unconfirmed`.
-  Should a last idle word be enough? Then a batch that gained a whole word could pass.
-- A transmission's first sync word with two flips, or any with five or under a dropout, makes its whole
-  batch `no sync`. Should `decode` work out where it was from the batches around it, and show the pages?
-- A recording that stops in a later transmission's preamble exits with 0, and so does one with only
-  idle words. Should either fail?
+None.
 
 ## Rules that must always hold
-Rules 7, 8 and 10 are about damage that can be seen. README.md and the questions above give the limits.
+Rules 7, 8 and 10 are about damage that can be seen. README.md and the other rules below give the limits.
 1. Every address is sent in its own slot, where its pager is listening, and is decoded by the slot
    that it was heard in, so a page isn't shown under a neighbor's address.
 2. Every urgent callout goes out before any routine notice.
@@ -38,12 +18,23 @@ Rules 7, 8 and 10 are about damage that can be seen. README.md and the questions
 8. A word lost to a dropout is never shown as an address or as text, and the text after it never
    goes to the address before it.
 9. What `encode` sends, `decode` shows unchanged and `ok`, even with one flip in every word.
-10. Only preamble, sync words and idle words go unlisted. Every unreadable word is listed, and so is
-    every batch of the wrong length, even if its sync word is unreadable.
+10. `decode` leaves only preamble, sync words and idle words unlisted. Every unreadable word is listed,
+    and so is every batch of the wrong length, even if its sync word is unreadable.
+11. `check` never passes unless every written page has its own `ok` heard page, with the same address,
+    function and text, in an order that rules 2 and 4 allow.
+12. Every written page and every heard page is in exactly one row of `check`'s table, and text with no
+    address never counts toward any page.
+13. What `encode` makes of a file passes `check` against that file, even with one flip in every word.
 
 ## Other rules
+- The format is POCSAG with 7-bit text, and a "slot" is a POCSAG frame, which has room for two codewords.
+  The 4-bit digits of numeric-only pagers aren't supported, and nor are audio recordings.
+- Pages of one priority for different addresses may overtake each other, even urgent ones. Pages for one
+  address and priority don't, even where that would save air.
 - Addresses 2007664 to 2007671 and 2045056 to 2045063 are refused, since their words could be taken
   for the idle word or the sync word.
+- `decode` shows other senders' pages for addresses 0 to 7, and `check` lists them as `other`. With
+  function 0, such an address is all 0s, and so is a dropout.
 - A file with a bad line, or with no pages, sends nothing. The first bad line is named.
 - In a file of pages, # begins a comment only at the start of a line. A priority may be in any case,
   and the blanks around a text are dropped.
@@ -64,3 +55,20 @@ Rules 7, 8 and 10 are about damage that can be seen. README.md and the questions
   words is `bad length` too, unless it has an idle word of its own, or comes just after a trusted
   batch or 544 bits of preamble.
 - A page's REPAIRS counts its own words. The total also counts sync and idle words.
+- An unreadable word casts no doubt on the words beside it, or on the rest of its batch. So a dropout over
+  part of a word can give a wrong `ok` page (11 of 6,000 dropouts of 8 to 200 bits did). So can a batch
+  that slips and keeps its length: one that loses a bit and gains another (about one in nine), or the last
+  in a recording of a fixed length, if it slips by a whole word or loses most of its only idle word.
+- A last idle word isn't enough to trust a batch. After a finished transmission, random noise begins with
+  a readable word about once in 70 times, and so can one or two stray bits ahead of a sync word. The last
+  batch's good pages are then `unconfirmed`.
+- A lost sync word isn't worked out from the batches around it. A transmission's first with two flips, or
+  any with five or under a dropout, makes its whole batch `no sync`.
+- `decode` exits with 0 for a recording that stops in a later transmission's preamble, or has only idle words.
+- `check` pairs pages by address and function, in two rounds: `ok` pages with the same text, and then
+  `cut off` or `unconfirmed` ones with the start of it, even none or all. In each round, the unpaired written
+  pages take the earliest free page that fits, urgent ones first and otherwise as written. They do so even
+  if that leaves a later page `missing` where another choice wouldn't.
+- Only pages from the first round can be `too early`, or make another so.
+- `check` reads the pages before the recording. Whatever it refuses in a file, even that it's missing or has
+  no pages, the message begins with `pages:` or `recording:`.
