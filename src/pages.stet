@@ -12,6 +12,7 @@ pub type PageText = Text where every byte in it.bytes { ' ' <= byte <= '~' }
 const default_function: Function = 3  // By convention, this one means a text page.
 
 pub data Page {
+  line: Int,  // Where it's written in its file, counting from 1, with any blanks and comments.
   priority: Priority,
   address: PagerAddress,
   function: Function = default_function,
@@ -57,11 +58,12 @@ fn parse_text(bytes: [u8]) -> PageText {
   PageText.of(text) else fail Problem.bad_text
 }
 
-fn parse_page(line: [u8]) -> Page {
+fn parse_page(line: [u8], number: Int) -> Page {
   (name, rest) = cut_word(line)
   (recipient, text) = cut_word(rest)
   (address, function) = recipient.cut('/')
   Page {
+    line: number,
     priority: Priority.from_name(name.lower_ascii().utf8_lossy()) else fail Problem.bad_priority,
     address: parse_address(address),
     function: if function is some(digits) { parse_function(digits) } else { default_function },
@@ -71,26 +73,39 @@ fn parse_page(line: [u8]) -> Page {
 
 // Skips blank lines, and those that begin with #.
 pub fn parse(file: [u8]) -> List<Page> {
-  // There's a page for each of the other lines, in the same order.
-  spec written = file.parts('\n').filter(line => has_page(line))
+  // There's a page for each of the other lines.
   claim if succeeds {
-    result.size == written.size
-      and every index, page in result { page == parse_page(written[index].trim()) }
+    every index, line in file.parts('\n') {
+      if has_page(line) {
+        any page in result { page.line == index + 1 }
+      }
+    }
+  }
+
+  // Each page is what its own line says, and they're in the same order.
+  claim if succeeds {
+    are_in_file_order(result) and every page in result { is_on_its_line(page, file) }
   }
 
   // A file is only refused for a mistake in the line that's named.
   claim if fails BadLine { number: named, .. } {
     file.parts('\n').get(named - 1) is some(line)
       and has_page(line)
-      and not (parse_page(line.trim()) returns _)
+      and not (parse_page(line.trim(), named) returns _)
   }
 
   var pages = List<Page>(), number = 0
   for untrimmed in file.split('\n') {
+    invariant 0 <= number <= file.parts('\n').size
+    invariant _rest.remaining() == file.parts('\n')[number..]
+    invariant are_in_file_order(pages) and every page in pages { page.line <= number }
+    invariant every page in pages { is_on_its_line(page, file) }
+
     number += 1
     line = untrimmed.trim()
     if line.is_empty() or line.starts_with("#") { continue }
-    page = parse_page(line) catch problem { fail BadLine { number, problem } }
+    page = parse_page(line, number) catch problem { fail BadLine { number, problem } }
+    prove is_on_its_line(page, file)
     pages.push(page)
   }
 
@@ -98,3 +113,18 @@ pub fn parse(file: [u8]) -> List<Page> {
 }
 
 spec fn has_page(line: [u8]) -> Bool { line.trim().first() is some(first) and first != '#' }
+
+spec fn is_on_its_line(page: Page, file: [u8]) -> Bool {
+  opaque
+
+  file.parts('\n').get(page.line - 1) is some(line)
+    and has_page(line)
+    and parse_page(line.trim(), page.line) returns parsed
+    and page == parsed
+}
+
+pub spec fn are_in_file_order(pages: [Page]) -> Bool {
+  every later in 0..pages.size {
+    every earlier in 0..later { pages[earlier].line < pages[later].line }
+  }
+}

@@ -1,7 +1,7 @@
 test "a file has pages, comments and blank lines" {
   expect parse("# Tuesday\r\nURGENT\t1234567/0   Fire at  #4 Mill Rd \r\n\n  routine 0000008") == [
-    Page { priority: :urgent, address: 1234567, function: 0, text: "Fire at  #4 Mill Rd" },
-    Page { priority: :routine, address: 8, function: 3, text: "" },
+    Page { line: 2, priority: :urgent, address: 1234567, function: 0, text: "Fire at  #4 Mill Rd" },
+    Page { line: 4, priority: :routine, address: 8, function: 3, text: "" },
   ]
 }
 

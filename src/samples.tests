@@ -26,6 +26,7 @@ pub fn pages_of(samples: [Sample]) -> List<Page> {
   var made = List<Page>()
   for index, sample in samples {
     made.push(Page {
+      line: index + 1,
       priority: sample.priority,
       address: address_of(sample.pager, made),
       function: sample.function,

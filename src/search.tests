@@ -39,7 +39,13 @@ test "each pager gets all of its pages, in the order written" (samples: List<Sam
 
 test "a long list that can go with no idle words does" {
   // Each page fills one slot, and the slots are listed backward.
-  pages = List.filled_by(80, index => Page { priority: :urgent, address: 879 - index, text: "Go" })
+  pages = List.filled_by(80, index => Page {
+    line: index + 1,
+    priority: :urgent,
+    address: 879 - index,
+    text: "Go",
+  })
+
   var end = 0
   for index in short_order(pages, 0) { end = model_end(pages[index], end) }
   expect end == 160
