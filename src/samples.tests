@@ -1,5 +1,6 @@
 // Made-up pages for generated tests. Any page can be drawn, and pages often share an address.
 import ./batches
+import ./findings { Finding, Status }
 import ./pages { Page, PagerAddress, Priority }
 import ./recording { Bit }
 import ./words { Function, Word }
@@ -53,6 +54,16 @@ fn text_of(wording: Wording, number: Int) -> Text {
     :awkward(choice, times) => awkward_texts[Int(choice) % awkward_texts.size].repeat(times)
     :anything(characters) => characters.map(character => u8(character)).utf8_lossy()
   }
+}
+
+// Heard pages with one status, from a list such as "8/1 Barn fire; 9 Drill". Their times are all 0.
+pub fn heard(status: Status, list: Str) -> List<Finding> {
+  pages.parse(list.split(';').map(page => "urgent {page}").join("\n"))
+    .map(page => heard_as(status, page))
+}
+
+pub fn heard_as(status: Status, page: Page) -> Finding {
+  Finding { start: 0, end: 0, status, recipient: (page.address, page.function), text: page.text }
 }
 
 // The bits that go on the air for these pages, in the order given.
