@@ -1,3 +1,4 @@
+import random
 import ./framing
 import ./samples { Sample, bits_of, pages_of }
 import ./schedule
@@ -50,4 +51,99 @@ test "what's sent passes with a flip in every word, even if each page is written
   for word in 0..bits.size / 32 { bits[word * 32 + (word * 7 + first_flip) % 32] ^= 1 }
   judged = rows(written, findings.in_recording(framing.split(bits)))
   expect passes(judged) and judged.size == written.size
+}
+
+// What follows is a slow model of the rules, which shares no code with the real ones.
+fn model_fits(finding: Finding, page: Page, round: Int) -> Bool {
+  if finding.recipient != (page.address, page.function) { return false }
+  if round == 1 { return finding.status == :ok and finding.text == page.text }
+  finding.status is :cut_off | :unconfirmed and page.text.starts_with(finding.text)
+}
+
+fn model_precedes(first: Page, second: Page) -> Bool {
+  if first.priority != second.priority { return first.priority == :urgent }
+  first.address == second.address and first.line < second.line
+}
+
+fn model_leftover(finding: Finding, written: [Page]) -> Outcome {
+  if written.any(page => model_fits(finding, page, 1) or model_fits(finding, page, 2)) {
+    return :repeat
+  }
+
+  if written.any(page => finding.recipient is some((address, _)) and address == page.address) {
+    :unexpected
+  } else {
+    :other
+  }
+}
+
+fn model_rows(written: [Page], found: [Finding]) -> List<Row> {
+  var table =
+    List.filled_by(written.size, index => Row { written: index, heard: none, outcome: :missing })
+  var free =
+    List.filled_by(found.size, heard => heard).filter(heard => found[heard].recipient is not none)
+  turns = List
+    .filled_by(written.size, index => index)
+    .sorted_by(index => written[index].priority == :routine)
+  for round in 1..=2 {
+    for index in turns {
+      if table[index].heard is not none { continue }
+      at = free.find_where(heard => model_fits(found[heard], written[index], round)) else continue
+      table[index].heard = free.remove(at)
+      table[index].outcome = if round == 1 { :arrived } else { :damaged }
+    }
+  }
+
+  first_round = turns.filter_map(
+    index => if table[index] is Row { outcome: :arrived, heard: some(heard), .. } {
+      (index, heard)
+    } else {
+      none
+    }
+  )
+  for (index, heard) in first_round {
+    if first_round.any(
+      ((other, later)) => heard < later and model_precedes(written[other], written[index])
+    ) {
+      table[index].outcome = :too_early
+    }
+  }
+
+  table + free.map(heard => Row {
+    written: none,
+    heard,
+    outcome: model_leftover(found[heard], written),
+  })
+}
+
+// There are so few pagers and texts that pages often compete.
+fn crowded_page(line: Int, edit rng: random.Rng) -> Page {
+  Page {
+    line,
+    priority: Priority.all[rng.below(2)],
+    address: [8, 8, 8, 9, 10][rng.below(5)],
+    function: [0, 0, 0, 1][rng.below(4)],
+    text: ["", "a", "b", "aa", "ab", "aab"][rng.below(6)],
+  }
+}
+
+test "the rows are those of a slow model" (seed: u32) {
+  var rng = random.new(seed)
+  for _ in 0..20 {
+    written = List.filled_by(rng.below(9), index => crowded_page(index + 1, edit rng))
+    var found = written.filter(_ => rng.below(3) > 0).map(page => samples.heard_as(:ok, page))
+    for _ in 0..rng.below(12) {
+      status = findings.Status.all[rng.below(findings.Status.all.size)]
+      var finding = samples.heard_as(status, crowded_page(1, edit rng))
+      if status is not :ok | :cut_off | :unconfirmed { finding.recipient = none }
+      found.push(finding)
+    }
+
+    rng.shuffle(edit found)
+    expected = model_rows(written, found)
+    expect rows(written, found) == expected
+    expect passes(expected)
+      == (expected.count(row => row.outcome == :arrived) == written.size
+        and expected.all(row => row.outcome != :unexpected))
+  }
 }
