@@ -9,15 +9,18 @@ import ./pages { Page }
 import ./recording
 import ./report { Baud }
 import ./schedule
+import ./verdict
 
 // Packs fire callouts into POCSAG pager batches, and decodes recordings of them.
 // A file of pages has lines such as: urgent 1234567 Chimney fire, 14 Mill Rd
-// With no FILE, it reads standard input.
+// With no FILE or RECORDING, it reads standard input.
 type Command =
   | plan(file: cli.FileOrDash?, Timing)  // show when each page in a file would go out
   | encode(file: cli.FileOrDash?)        // print a file of pages as a recording of 0s and 1s
   // list a recording's pages; exit with 1 if any is in doubt
   | decode(file: cli.FileOrDash?, Timing)
+  // compare a recording with its pages; exit with 1 if it fails
+  | check(pages: cli.FileOrDash, recording: cli.FileOrDash?, Timing)
 
 data Timing {
   baud: Baud = 1200,  // bits a second, usually 512, 1200 or 2400
@@ -131,11 +134,25 @@ fn decode(file: cli.FileOrDash?, baud: Baud) -> u8 {
   if found.all(finding => finding.status == :ok) { 0 } else { damaged_code }
 }
 
+fn check(pages_file: cli.FileOrDash, recording_file: cli.FileOrDash?, baud: Baud) -> u8 {
+  if pages_file.path() is none and recording_file?.path() is none {
+    fail BadInput { message: "the pages and the recording can't both be standard input" }
+  }
+
+  written = read_pages(pages_file) catch e { fail BadInput { message: "pages: {e.message}" } }
+  bits = read_bits(recording_file) catch e { fail BadInput { message: "recording: {e.message}" } }
+  found = findings.in_recording(framing.split(bits))
+  judged = verdict.rows(written, found)
+  io.with_stdout(add => add(report.checked(judged, written, found, baud)))
+  if verdict.passes(judged) { 0 } else { damaged_code }
+}
+
 fn run(command: Command) -> u8 {
   match command {
     :plan(file, timing) => plan(file, timing.baud)
     :encode(file) => encode(file)
     :decode(file, timing) => decode(file, timing.baud)
+    :check(pages_file, recording_file, timing) => check(pages_file, recording_file, timing.baud)
   }
 }
 

@@ -302,3 +302,61 @@ test "however a comment ends, what follows it is read, or the file is refused" w
     expect run_command(command, input: "{part}{comment}{ending}{part}") == expected
   })
 }
+
+test "check lists the pages as written, whichever file is standard input" with scenarios {
+  expected = """
+    LINE     START  ADDRESS    PRIORITY  RESULT   STATUS  TEXT
+       1  530.0 ms  8/3        routine   arrived  ok      Drill
+       2  330.0 ms  1234567/1  urgent    arrived  ok      Barn fire
+
+    PASS: 2 of 2 arrived, 0 too early, 0 damaged, 0 missing, 0 unexpected.
+
+    """
+  with_tool(() => {
+    sent = run_command("encode pages").stdout
+    scenarios.write_file("heard", sent)
+    (files, input) =
+      each(("pages heard", ""), ("pages", sent[..]), ("pages -", sent[..]), ("- heard", two_pages))
+    expect run_command("check {files} --baud 3200", input: input)
+      == CommandResult { stdout: expected }
+  })
+}
+
+test "check can't read both files from standard input" with scenarios {
+  with_tool(() => {
+    expect run_command(each("check -", "check - -"), input: two_pages)
+      == refusal("the pages and the recording can't both be standard input")
+  })
+}
+
+test "check says which file it refuses, and looks at the pages first" with scenarios {
+  with_tool(() => {
+    expect run_command("check - pages", input: "\nsoon 9 Go")
+      == refusal("pages: line 2: a page begins with urgent or routine")
+    expect run_command("check - pages", input: "#\rurgent 9")
+      == refusal("pages: line 1: {lone_return_message}")
+    expect run_command("check - missing") == refusal("pages: there are no pages to send")
+    expect run_command("check missing pages")
+      == refusal("pages: \"missing\": no such file or folder")
+    expect run_command("check pages", input: "10\n1x")
+      == refusal("recording: line 2: a recording has only 0s, 1s and # comments")
+    expect run_command("check pages", input: "#\r10")
+      == refusal("recording: line 1: {lone_return_message}")
+    expect run_command("check pages missing")
+      == refusal("recording: \"missing\": no such file or folder")
+  })
+}
+
+test "every page is missing from an empty recording" with scenarios {
+  expected = """
+    LINE  START  ADDRESS    PRIORITY  RESULT   STATUS  TEXT
+       1      -  8/3        routine   missing  -       Drill
+       2      -  1234567/1  urgent    missing  -       Barn fire
+
+    FAIL: 0 of 2 arrived, 0 too early, 0 damaged, 2 missing, 0 unexpected.
+
+    """
+  with_tool(() => {
+    expect run_command("check pages") == CommandResult { exit_code: 1, stdout: expected }
+  })
+}

@@ -5,6 +5,7 @@ import ./findings { Finding }
 import ./framing { Span }
 import ./pages { Page }
 import ./schedule
+import ./verdict { Outcome, Row }
 import ./words { batch_words, word_bits }
 
 pub type Baud = Int where it >= 1
@@ -72,5 +73,51 @@ fn decoded_row(finding: Finding, baud: Baud) -> List<Text> {
     "{finding.repairs}",
     finding.status.text,
     finding.text,
+  ]
+}
+
+pub fn checked(judged: [Row], written: [Page], found: [Finding], baud: Baud) -> Text {
+  var rows: List<List<Text>> = [
+    ["LINE", "START", "ADDRESS", "PRIORITY", "RESULT", "STATUS", "TEXT"],
+  ]
+  for row in judged {
+    rows.push(
+      checked_row(
+        row.written.map(index => written[index]),
+        row.heard.map(heard => found[heard]),
+        row.outcome,
+        baud,
+      )
+    )
+  }
+
+  word = if verdict.passes(judged) { "PASS" } else { "FAIL" }
+  faults = Outcome.all
+    .filter(outcome => not outcome.is_good)
+    .map(outcome => "{tally(judged, outcome)} {outcome.text}")
+  unicode.format_table(rows, [:right, :right])
+    + "\n{word}: {tally(judged, :arrived)} of {written.size.with_commas()} arrived, {faults.join(", ")}.\n"
+}
+
+fn tally(judged: [Row], outcome: Outcome) -> Text {
+  judged.count(row => row.outcome == outcome).with_commas()
+}
+
+fn checked_row(page: Page?, finding: Finding?, outcome: Outcome, baud: Baud) -> List<Text> {
+  (recipient, text) = match (page, finding) {
+    (some(written), _) => ("{written.address}/{written.function}", "{written.text}")
+    (none, some(heard)) if heard.recipient is some((address, function)) =>
+      ("{address}/{function}", heard.text)
+    else => panic("a row has a written page or a heard one")
+  }
+
+  [
+    page.map(written => "{written.line}") else "-",
+    finding.map(heard => time_of(heard.start, baud)) else "-",
+    recipient,
+    page?.priority.name else "-",
+    outcome.text,
+    finding?.status.text else "-",
+    text,
   ]
 }
