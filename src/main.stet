@@ -135,6 +135,18 @@ fn decode(file: cli.FileOrDash?, baud: Baud) -> u8 {
 }
 
 fn check(pages_file: cli.FileOrDash, recording_file: cli.FileOrDash?, baud: Baud) -> u8 {
+  // It prints the rows for the two files, and exits with 0 just when they pass.
+  claim if succeeds {
+    any read_pages(_) returned sent {
+      any read_bits(_) returned recorded {
+        listed = findings.in_recording(framing.split(recorded))
+        rows = verdict.rows(sent, listed)
+        io.printed() == report.checked(rows, sent, listed, baud).bytes
+          and result == if verdict.passes(rows) { 0 } else { 1 }
+      }
+    }
+  }
+
   if pages_file.path() is none and recording_file?.path() is none {
     fail BadInput { message: "the pages and the recording can't both be standard input" }
   }

@@ -11,17 +11,8 @@ pub data Pairing {
 }
 
 pub fn pair(written: [Page], found: [Finding]) -> Pairing {
-  claim is_one_to_one(result.partners, written, found)
-  claim every index in 0..written.size {
-    every round: Round {
-      had_its_choice(index, round, result.partners, written, found)
-    }
-  }
-
-  claim result.repeats.size == found.size
-  claim every heard, finding in found {
-    result.repeats[heard] == (not result.partners.has(heard) and pool.fits_any(finding, written))
-  }
+  claim follows_the_rounds(result.partners, written, found)
+  claim marks_the_repeats(result, written, found)
 
   var free = Pool(found)
   var partners: List<Size?> = List.filled(written.size, none)
@@ -30,6 +21,18 @@ pub fn pair(written: [Page], found: [Finding]) -> Pairing {
   choose(edit partners, edit free, written, :partial, :urgent)
   choose(edit partners, edit free, written, :partial, :routine)
   Pairing { partners, repeats: free.repeats_of(written) }
+}
+
+pub spec fn follows_the_rounds(partners: [Size?], written: [Page], found: [Finding]) -> Bool {
+  is_one_to_one(partners, written, found) and every index in 0..written.size {
+    every round: Round { had_its_choice(index, round, partners, written, found) }
+  }
+}
+
+pub spec fn marks_the_repeats(paired: Pairing, written: [Page], found: [Finding]) -> Bool {
+  paired.repeats.size == found.size and every heard, finding in found {
+    paired.repeats[heard] == (not paired.partners.has(heard) and pool.fits_any(finding, written))
+  }
 }
 
 // Each partner fits its page, and no two pages have the same one.
