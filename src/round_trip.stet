@@ -1,14 +1,18 @@
-// The trip from `encode` to `decode`. This module has only proofs.
+// The trip from `encode` to `decode` and `check`. This module has only proofs.
 import ./batches { Layout, end_of_first }
 import ./characters
 import ./findings { Finding }
 import ./framing { Span, span_of }
 import ./pages { Page }
+import ./pairing
+import ./pool
 import ./receiver { Message }
 import ./recording { Bit }
+import ./schedule
+import ./verdict { Row }
 import ./words { Payload, Word }
 
-part proofs/round_trip
+part proofs/round_trip, proofs/passing
 
 // With up to one flipped bit in every word, even the preamble's, just the pages that were sent are
 // found, in order. Each is ok, and has its own address, function and text.
@@ -35,6 +39,27 @@ pub proof fn every_page_comes_through(sent: [Page], flips: [Int], bits: [Bit], f
   prove every index, page in sent { is_ok_copy_of(found[index], page) } by {
     a_delivered_page_is_ok(spans, messages[index], found[index], page)
   }
+}
+
+// Such a recording passes `check` against the pages that it was made from.
+pub proof fn what_is_encoded_passes(
+  written: [Page],
+  sent: [Page],
+  flips: [Int],
+  bits: [Bit],
+  found: [Finding],
+  judged: [Row],
+) {
+  require pages.are_in_file_order(written), sent == schedule.order(written)
+  require framing.is_recording_of(bits, batches.transmission(batches.lay_out(sent).words), flips)
+  require found == findings.in_recording(framing.split(bits))
+  require judged == verdict.rows(written, found)
+
+  claim verdict.passes(judged)
+
+  every_page_comes_through(sent, flips, bits, found)
+  the_schedule_is_allowed(written, sent)
+  an_allowed_order_passes(written, sent, found, judged)
 }
 
 // The file that `encode` prints is accepted by `decode`, and is such a recording, with no flips.
