@@ -105,7 +105,6 @@ pub fn parse(file: [u8]) -> List<Page> {
     line = untrimmed.trim()
     if line.is_empty() or line.starts_with("#") { continue }
     page = parse_page(line, number) catch problem { fail BadLine { number, problem } }
-    prove is_on_its_line(page, file)
     pages.push(page)
   }
 

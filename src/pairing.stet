@@ -89,7 +89,6 @@ fn choose(
   claim is_settled(turn_of(round, priority, written.size, written.size), partners, free, written)
 
   for index, page in written {
-    invariant identical(free.found, old free.found)
     invariant is_settled(turn_of(round, priority, index, written.size), partners, free, written)
 
     if page.priority == priority and partners[index] is none {

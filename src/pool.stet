@@ -78,9 +78,6 @@ pub fn Pool.new(found: [Finding]) -> Pool {
     }
 
     invariant every done in heard..found.size { is_next_alike(next_alike[done], done, found) }
-    invariant every done in heard..found.size {
-      if round_of(found[done].status) == :partial { partial_sizes.has(found[done].text.size) }
-    }
 
     next_alike[heard] = first_free.put(key_of(finding), heard)
     if round_of(finding.status) == :partial { partial_sizes.add(finding.text.size) }

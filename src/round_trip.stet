@@ -5,7 +5,6 @@ import ./findings { Finding }
 import ./framing { Span, span_of }
 import ./pages { Page }
 import ./pairing
-import ./pool
 import ./receiver { Message }
 import ./recording { Bit }
 import ./schedule

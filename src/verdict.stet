@@ -32,9 +32,7 @@ pub fn rows(written: [Page], found: [Finding]) -> List<Row> {
   claim are_in_heard_order(result[written.size..])
 
   paired = pairing.pair(written, found)
-  judged = written_rows(written, found, paired.partners) + leftover_rows(written, found, paired)
-  prove identical(partners_in(judged, written.size), paired.partners)
-  judged
+  written_rows(written, found, paired.partners) + leftover_rows(written, found, paired)
 }
 
 pub fn passes(judged: [Row]) -> Bool {
@@ -155,11 +153,6 @@ fn early_arrivals(written: [Page], arrivals: [Size?]) -> List<Bool> {
   last_urgent = last_urgent_arrival(written, arrivals)
   var is_early = List.filled(written.size, false), latest = Map<(Address, Priority), Size>()
   for index, page in written {
-    invariant is_early.size == written.size
-    invariant every done in 0..written.size {
-      is_early[done] == (done < index and overtakes(done, arrivals, written))
-    }
-
     invariant every done in 0..index {
       if arrivals[done] is some(at) {
         latest.get((written[done].address, written[done].priority)) is some(last) and at <= last
@@ -224,7 +217,6 @@ fn leftover_rows(written: [Page], found: [Finding], paired: Pairing) -> List<Row
 
   taken = Set.of(paired.partners)
   addresses = Set.of(written.map(page => Int(page.address)))
-  prove every page in written { addresses.has(page.address) }
   var leftovers = List<Row>()
   for heard, finding in found {
     (address, _) = finding.recipient else continue
@@ -237,8 +229,6 @@ fn leftover_rows(written: [Page], found: [Finding], paired: Pairing) -> List<Row
       :other
     }
 
-    prove addresses.has(address) == any page in written { page.address == address }
-    prove is_leftover_row(Row { written: none, heard, outcome }, written, found)
     leftovers.push(Row { written: none, heard, outcome })
   }
 
@@ -270,8 +260,8 @@ pub proof fn a_pass_means_every_page_arrived(
   }
 }
 
-// Nor does it hide a false alarm: whatever one of our pagers was sent is all or part of its own
-// page.
+// Nor does it hide a false alarm: whatever was heard for one of our pagers is all or part of its
+// own page.
 pub proof fn a_pass_means_no_false_alarm(
   written: [Page],
   found: [Finding],

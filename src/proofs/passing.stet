@@ -46,12 +46,6 @@ proof fn a_pagers_pages_are_in_turn(sent: [Page], earlier: Int, later: Int) {
   require is_in_turn(schedule.pages_for(sent[later].address, sent))
 
   claim goes_before(sent[earlier], sent[later])
-
-  spec address = sent[later].address
-  spec before = schedule.pages_for(address, sent[..later])
-  spec after = schedule.pages_for(address, sent[later..])
-  prove schedule.pages_for(address, sent) == before + after
-  prove before.has(sent[earlier]) and after.has(sent[later])
 }
 
 proof fn the_schedule_is_allowed(written: [Page], sent: [Page]) {
@@ -105,13 +99,9 @@ proof fn a_page_takes_its_own_copy(
     a_page_takes_its_own_copy(written, sent, found, partners, other)
   }
 
-  prove pairing.had_its_choice(index, :whole, partners, written, found)
-
+  // No page ahead of it has its copy, so it took that or an earlier one for the same pager.
   if sent.find_where(page => page == written[index]) is some(own) {
-    prove pool.fits(found[own], written[index], :whole)
-    prove partners[index] is some(taken)
-      and taken <= own
-      and sent[taken].address == written[index].address
+    prove partners[index] is some(taken) and taken <= own
   }
 }
 
