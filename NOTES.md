@@ -34,7 +34,7 @@ Rules 7, 8 and 10 are about damage that can be seen. README.md and the other rul
 - Addresses 2007664 to 2007671 and 2045056 to 2045063 are refused, since their words could be taken
   for the idle word or the sync word.
 - `decode` shows other senders' pages for addresses 0 to 7, and `check` lists them as `other`. With
-  function 0, such an address is all 0s, and so is a dropout.
+  function 0, such an address is all 0s, so it's taken for a dropout.
 - A file with a bad line, or with no pages, sends nothing. The first bad line is named.
 - In a file of pages, # begins a comment only at the start of a line. A priority may be in any case,
   and the blanks around a text are dropped.

@@ -2,9 +2,9 @@
 
 Checks a fire company's paging setup with made-up callouts. It packs pages into POCSAG batches,
 urgent ones first, in an order that wastes little air. It also decodes test recordings, repairs
-flipped bits, and reports each page's airtime.
+flipped bits, reports each page's airtime, and says whether every page got through.
 
-Build it with `stet build -o tmp/firepager`. Each command reads a file, or else standard input.
+Build it with `stet build -o tmp/firepager`. Each command reads standard input if its last file is left out.
 
 ## Plan
 Write a page on each line, as in [examples/tuesday.txt](examples/tuesday.txt): `urgent` or `routine`,
@@ -22,8 +22,8 @@ end with a function from `/0` to `/3` (the default), by which many pagers choose
     5 pages in 3 batches, 1840.0 ms on the air at 1200 baud.
     10 idle words spent waiting for slots (48 without reordering).
 
-A page's airtime runs from its address to its last text word, with any sync words between. `plan`
-and `decode` take `--baud 512`, or any other speed.
+A page's airtime runs from its address to its last text word, with any sync words between. `plan`,
+`decode` and `check` take `--baud 512`, or any other speed.
 
 ## Encode and decode
 A recording is a text file of 0s and 1s, in which white space and `#` comments are ignored. `encode`
@@ -57,7 +57,7 @@ another.
 The exit code is 1 if any line isn't `ok` or no batch is found, 2 for bad input, and 3 if the output
 couldn't be written. A closed pipe, as with `| head`, gives 141.
 
-Some damage can't be seen, so compare the pages with the plan as well. Five or more flips in one word
+Some damage can't be seen, so run `check` as well. Five or more flips in one word
 can look like another word. The loss of exactly a batch's worth of bits leaves no trace, and nor does
 the loss of whole batches at either end of a transmission, unless that splits a page. A batch that
 slips but keeps its length, as when it loses one bit and gains another, can have wrong pages that are `ok`.
@@ -70,10 +70,53 @@ Addresses 0 to 7 could be taken for a dropout, so `plan` and `encode` refuse the
 
 A word that a dropout covers only in part can still look like another word.
 
+## A test from start to end
+Write the pages and encode them. Send those bits, save what a receiver hears, and give `check` both the
+pages and that recording. Here `sed` stands in for the radio, and ruins a text word and an address.
+
+    $ tmp/firepager encode examples/tuesday.txt > tmp/sent
+    $ sed '34s/^11/00/; /address 1200021/s/^01/10/' tmp/sent > tmp/heard
+    $ tmp/firepager check examples/tuesday.txt tmp/heard
+    LINE      START  ADDRESS    PRIORITY  RESULT   STATUS   TEXT
+       2  1520.0 ms  1200010/3  routine   arrived  ok       Drill at 7 tonight
+       3   826.7 ms  1200006/1  urgent    damaged  cut off  Chimney fire, 14 Mill Rd
+       4          -  1200021/3  routine   missing  -        Hose test Saturday
+       5   506.7 ms  1200000/1  urgent    arrived  ok       Engine 2 respond
+       6   693.3 ms  1200003/0  urgent    arrived  ok
+
+    FAIL: 3 of 5 arrived, 0 too early, 1 damaged, 1 missing, 0 unexpected.
+
+The written pages come first, with their written text. Any other pages that were heard follow. Either
+file may be `-` for standard input, but not both.
+
+| Result | Meaning |
+|-|-|
+| arrived | It was heard `ok`, with the same address, function and text. A heard page counts only once. |
+| too early | It arrived, but ahead of another that arrived and should precede it. Urgent pages precede routine ones, and pages for one address and priority come as written, whatever their functions. |
+| damaged | It was only heard `cut off` or `unconfirmed`, with the start of its text, even none or all of it. |
+| missing | No heard page was left that fits it. With no sync word, every page is missing. |
+| repeat | An extra page that would fit a written one, whole or damaged. Transmitters often send twice. |
+| unexpected | Any other extra page for an address in the file, with any function. |
+| other | A page for someone else's address. |
+
+It's `PASS`, with exit code 0, just when every written page is `arrived` and nothing is `unexpected`.
+`FAIL` exits with 1, and the other codes are as for `decode`. Noise, unreadable words and text with no
+address aren't listed, and fail nothing by themselves. `decode` shows them.
+
+### Limits of the verdict
+- A page is `too early` even if the one that should precede it was sent first, and only got through on
+  a second sending. So a transmitter that kept the right order can fail.
+- The order of repeats isn't judged. A callout that's sent again after its cancellation passes.
+- Someone else's page for our address and function is a `repeat` if it's cut off before its text differs.
+- Noise just after a transmission makes its last batch `unconfirmed` about once in 70 times. Those pages
+  are then `damaged`.
+- 100,000 damaged pages for one pager take a second or two at 80 characters each. Texts of 1,000 characters,
+  cut off at every possible length, take about 20 seconds.
+
 ## What's proved
 **Sending**
-- Each line of a file that isn't blank or a comment becomes one page, in order, or the file is refused.
-  A line is only refused as a bad page if it can't be read as one.
+- Each line of a file that isn't blank or a comment becomes one page, in order and with that line's
+  number, or the file is refused. A line is only refused as a bad page if it can't be read as one.
 - The schedule has every page exactly once, and no routine page ahead of an urgent one. Each pager gets
   its pages of one priority in the order they were written. Reordering never delays the end of the
   urgent pages, or of the last page.
@@ -81,11 +124,12 @@ A word that a dropout covers only in part can still look like another word.
   and all of its text right behind. The rest is idle words, and each batch is led by a sync word.
   `encode` prints just that transmission, with its labels.
 
-**The trip from `encode` to `decode`** (src/round_trip.stet)
+**The trip from `encode` to `decode` and `check`** (src/round_trip.stet)
 - What `encode` prints reads back as the bits of the transmission.
 - From those bits, with up to one flip in every word, even the preamble's, the decoder finds just the
   pages that were sent, in order. Each is `ok`, with its own address, function and text. This is about
   one whole transmission, with nothing before or after it.
+- Those bits pass `check` against the pages that they were made from, even if some pages are alike.
 - Two to four flips in a word make it unreadable. If it's the first sync word, its batch isn't found.
 
 **Decoding any recording at all**
@@ -106,14 +150,23 @@ A word that a dropout covers only in part can still look like another word.
 - A page's text never has an ASCII control character.
 - `decode` exits with 0 only if it found a sync word and all that it listed is `ok`.
 
-The proofs stop at the list of findings that the table is made from. They cover calls that return.
+**Checking any recording at all** (src/verdict.stet)
+- `check` never passes unless every written page has its own `ok` heard page, with the same address,
+  function and text, urgent pages came before routine ones, and each pager's pages of one priority came
+  as written. Nor does it pass if a page for one of those addresses fits none of the written ones.
+- Every written page and every heard page is in exactly one row, and text with no address is in none.
+- Pages are paired by the two rounds in NOTES.md, and each row has the result that the table above gives.
+- The exit code is 0 just when every row is `arrived`, `repeat` or `other`.
+
+The proofs stop at the findings and rows that the tables are made from. They cover calls that return.
 Indexes and arithmetic that the compiler can't prove safe are checked at run time, and so is the rule
 that a recording's labels have no line break.
 
 ## What's only tested
 - Reading files, refusing a lone CR in a comment, the command line, and reading a page's priority,
   address and text from its line.
-- Both tables, with their times and counts of repairs, and that `plan` agrees with `encode`.
+- All three tables, with their times and counts, the verdict's line, and that `plan` agrees with `encode`.
+- That `check` is quick. test/large_check.py times it on 100,000 pages for one pager.
 - With up to 16 pages of each priority, the search is exact, so no allowed order has fewer idle words.
   That's compared with trying every order of up to six. Longer lists may not get the best order.
 - That a batch which lost or gained bits doesn't seem to end on time, and that a false sync word is
