@@ -1,14 +1,17 @@
 # Notes
 
 ## Open questions
-None.
+- Should `--first` put a pager's routine pages ahead of other pagers' urgent ones? Its ticket says that
+  all of that pager's pages go to the front, but SPEC.md and rule 2 say that urgent callouts always
+  precede routine notices, and `check` would fail the recording. So rule 2 wins: those pages wait for
+  every urgent one, and then lead the routine ones. To send one sooner, write it as `urgent`.
 
 ## Rules that must always hold
 Rules 7, 8 and 10 are about damage that can be seen. README.md and the other rules below give the limits.
 1. Every address is sent in its own slot, where its pager is listening, and is decoded by the slot
    that it was heard in, so a page isn't shown under a neighbor's address.
-2. Every urgent callout goes out before any routine notice.
-3. Every page goes out exactly once, with its own text, unchanged.
+2. Every urgent callout goes out before any routine notice, even with `--first`.
+3. Every page goes out exactly once, with its own text, unchanged, even with `--first`.
 4. A pager gets its pages of one priority in the order they were written, so "cancel" never
    overtakes the callout that it cancels.
 5. Every word that `encode` can send is read rightly with any one bit flipped, and two flips are
@@ -25,12 +28,17 @@ Rules 7, 8 and 10 are about damage that can be seen. README.md and the other rul
 12. Every written page and every heard page is in exactly one row of `check`'s table, and text with no
     address never counts toward any page.
 13. What `encode` makes of a file passes `check` against that file, even with one flip in every word.
+14. `plan` shows just what `encode` sends, given the same file and the same `--first`.
 
 ## Other rules
 - The format is POCSAG with 7-bit text, and a "slot" is a POCSAG frame, which has room for two codewords.
   The 4-bit digits of numeric-only pagers aren't supported, and nor are audio recordings.
 - Pages of one priority for different addresses may overtake each other, even urgent ones. Pages for one
   address and priority don't, even where that would save air.
+- `--first` puts one address's pages, with any function, ahead of the others of their priority, even if
+  that takes more air. The others are ordered from where those end. If it's given twice, the last counts.
+- `--first` takes only digits, and anything else is refused before the file is read. Digits that match no
+  page, even if they couldn't be an address, are refused after any mistake in the file.
 - Addresses 2007664 to 2007671 and 2045056 to 2045063 are refused, since their words could be taken
   for the idle word or the sync word.
 - `decode` shows other senders' pages for addresses 0 to 7, and `check` lists them as `other`. With
