@@ -8,7 +8,8 @@ import ./words { Address }
 
 part proofs/schedule
 
-pub fn order(pages: [Page]) -> List<Page> {
+// The pages for `first` go ahead of the others of their priority, even if that takes longer.
+pub fn order(pages: [Page], first: Address? = none) -> List<Page> {
   claim is_permutation(result, pages)
   claim every later in 0..result.size {
     every earlier in 0..later {
@@ -24,13 +25,13 @@ pub fn order(pages: [Page]) -> List<Page> {
   }
 
   // Sorting out the slots never holds up the last urgent page, or the last page of all.
-  spec written_urgent = pages.filter(page => page.priority == :urgent)
-  spec written_routine = pages.filter(page => page.priority != :urgent)
+  spec written_urgent = moved_up(first, pages.filter(page => page.priority == :urgent))
+  spec written_routine = moved_up(first, pages.filter(page => page.priority != :urgent))
   claim finish(result[..written_urgent.size], 0) <= finish(written_urgent, 0)
   claim finish(result, 0) <= finish(written_urgent + written_routine, 0)
 
-  urgent = shortened(pages.filter(page => page.priority == :urgent), 0)
-  routine = shortened(pages.filter(page => page.priority != :urgent), end_of_all(urgent, 0))
+  urgent = led_by(first, pages.filter(page => page.priority == :urgent), 0)
+  routine = led_by(first, pages.filter(page => page.priority != :urgent), end_of_all(urgent, 0))
   proof finish_in_two_parts(urgent, routine)
   proof sooner_is_no_worse(written_routine, finish(urgent, 0), finish(written_urgent, 0))
   urgent + routine
@@ -38,6 +39,19 @@ pub fn order(pages: [Page]) -> List<Page> {
 
 pub spec fn pages_for(address: Address, pages: [Page]) -> List<Page> {
   pages.filter(page => page.address == address)
+}
+
+// The order given, but with any pages for `first` at the front.
+spec fn moved_up(first: Address?, pages: [Page]) -> List<Page> {
+  address = first else return pages
+  pages_for(address, pages) + pages.filter(page => page.address != address)
+}
+
+// Sends the pages for `first` as given, and fits the rest to where those end.
+fn led_by(first: Address?, pages: [Page], start: Size) -> List<Page> {
+  leader = first else return shortened(pages, start)
+  leading = pages.filter(page => page.address == leader)
+  leading + shortened(pages.filter(page => page.address != leader), end_of_all(leading, start))
 }
 
 // Keeps the order given unless another one ends sooner.
