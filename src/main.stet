@@ -10,13 +10,15 @@ import ./recording
 import ./report { Baud }
 import ./schedule
 import ./verdict
+import ./words { Address }
 
 // Packs fire callouts into POCSAG pager batches, and decodes recordings of them.
 // A file of pages has lines such as: urgent 1234567 Chimney fire, 14 Mill Rd
 // With no FILE or RECORDING, it reads standard input.
+// To put one pager ahead of the others, give plan and encode --first ADDRESS.
 type Command =
-  | plan(file: cli.FileOrDash?, Timing)  // show when each page in a file would go out
-  | encode(file: cli.FileOrDash?)        // print a file of pages as a recording of 0s and 1s
+  | plan(file: cli.FileOrDash?, Timing, Ordering)  // show when each page in a file would go out
+  | encode(file: cli.FileOrDash?, Ordering)  // print a file of pages as a recording of 0s and 1s
   // list a recording's pages; exit with 1 if any is in doubt
   | decode(file: cli.FileOrDash?, Timing)
   // compare a recording with its pages; exit with 1 if it fails
@@ -26,7 +28,18 @@ data Timing {
   baud: Baud = 1200,  // bits a second, usually 512, 1200 or 2400
 }
 
+data Ordering {
+  first: PlainNumber?,  // send this pager's pages ahead of the others of their priority
+}
+
+type PlainNumber = Text where is_plain_number(it), "has to be a plain number, with no function"
+
+fn is_plain_number(text: Str) -> Bool {
+  not text.is_empty() and text.bytes.all(byte => byte.is_digit())
+}
+
 Command is cli.Cli
+Ordering is cli.Cli { first as "--first ADDRESS" }
 
 const damaged_code: u8 = 1
 const bad_input_code: u8 = 2
@@ -70,21 +83,32 @@ fn read_pages(file: cli.FileOrDash?) -> List<Page> {
   written
 }
 
-fn plan(file: cli.FileOrDash?, baud: Baud) -> u8 {
-  text = report.plan(read_pages(file), baud)
+// The address that --first names, if it was given.
+fn first_address(ordering: Ordering, written: [Page]) -> Address? {
+  digits = try ordering.first
+  number = digits.parse_digits(10)
+  page = written.first_where(page => page.address == number)
+    else fail BadInput { message: "there is no page for {digits}" }
+  page.address
+}
+
+fn plan(file: cli.FileOrDash?, baud: Baud, ordering: Ordering) -> u8 {
+  written = read_pages(file)
+  text = report.plan(written, first_address(ordering, written), baud)
   io.with_stdout(add => add(text))
   0
 }
 
-fn encode(file: cli.FileOrDash?) -> u8 {
+fn encode(file: cli.FileOrDash?, ordering: Ordering) -> u8 {
   claim if succeeds {
-    result == 0 and any read_pages(_) returned written {
-      io.printed()
-        == recording.file_of(recording.lines_of(batches.lay_out(schedule.order(written))))
+    result == 0 and any read_pages(_) returned given {
+      sent = schedule.order(given, first_address(ordering, given))
+      io.printed() == recording.file_of(recording.lines_of(batches.lay_out(sent)))
     }
   }
 
-  layout = batches.lay_out(schedule.order(read_pages(file)))
+  written = read_pages(file)
+  layout = batches.lay_out(schedule.order(written, first_address(ordering, written)))
   print_lines(recording.lines_of(layout))
   0
 }
@@ -161,8 +185,8 @@ fn check(pages_file: cli.FileOrDash, recording_file: cli.FileOrDash?, baud: Baud
 
 fn run(command: Command) -> u8 {
   match command {
-    :plan(file, timing) => plan(file, timing.baud)
-    :encode(file) => encode(file)
+    :plan(file, timing, ordering) => plan(file, timing.baud, ordering)
+    :encode(file, ordering) => encode(file, ordering)
     :decode(file, timing) => decode(file, timing.baud)
     :check(pages_file, recording_file, timing) => check(pages_file, recording_file, timing.baud)
   }

@@ -6,7 +6,7 @@ import ./framing { Span }
 import ./pages { Page }
 import ./schedule
 import ./verdict { Outcome, Row }
-import ./words { batch_words, word_bits }
+import ./words { Address, batch_words, word_bits }
 
 pub type Baud = Int where it >= 1
 
@@ -18,8 +18,8 @@ fn waiting_words(layout: Layout) -> Int {
   layout.words[..last_start].count(word => word == :idle)
 }
 
-pub fn plan(written: [Page], baud: Baud) -> Text {
-  ordered = schedule.order(written)
+pub fn plan(written: [Page], first: Address?, baud: Baud) -> Text {
+  ordered = schedule.order(written, first)
   layout = batches.lay_out(ordered)
   var rows: List<List<Text>> = [
     ["START", "AIRTIME", "ADDRESS", "BATCH", "SLOT", "PRIORITY", "TEXT"],
