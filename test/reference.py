@@ -9,8 +9,8 @@ import subprocess
 SYNC, IDLE = 0x7CD215D8, 0x7A89C197
 
 
-def run(command, text):
-    return subprocess.run([os.environ["PROGRAM"], command], input=text, text=True,
+def run(command, text, *options):
+    return subprocess.run([os.environ["PROGRAM"], command, *options], input=text, text=True,
                           stdout=subprocess.PIPE, check=True).stdout
 
 
@@ -80,8 +80,20 @@ assert [row[:5] for row in rows(run("plan", file))] == [row[:5] for row in heard
 pagers = [8, 9, 16, 1_200_003, 2_007_663, 2_007_672, 2_045_055, 2_045_064, 2_097_151]
 busy = [(rng.choice(["urgent", "routine"]), f"{rng.choice(pagers)}/{rng.randrange(4)}",
          f"{number} #{'x' * rng.randrange(40)}") for number in range(5_000)]
-recording = run("encode", "\n".join(" ".join(page) for page in busy))
+file = "\n".join(" ".join(page) for page in busy)
+recording = run("encode", file)
 sent = receive([int(line[:32], 2) for line in recording.splitlines()])
 written = [page[1:] for page in sorted(busy, key=lambda page: page[0] == "routine")]
 for pager in pagers:
     assert pages_for(pager, sent) == pages_for(pager, written)
+
+# With --first, pager 16 also leads each priority, though 8 shares its slot. The plan shows the same.
+recording = run("encode", file, "--first", "16")
+sent = receive([int(line[:32], 2) for line in recording.splitlines()])
+for pager in pagers:
+    assert pages_for(pager, sent) == pages_for(pager, written)
+priorities = {(to, text): priority for priority, to, text in busy}
+ranks = [(priorities[to, text] == "routine", not to.startswith("16/")) for to, text in sent]
+assert len(sent) == len(busy) and ranks == sorted(ranks)
+planned = rows(run("plan", file, "--first", "16"))
+assert [row[:5] for row in planned] == [row[:5] for row in rows(run("decode", recording))]
