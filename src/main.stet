@@ -85,6 +85,13 @@ fn read_pages(file: cli.FileOrDash?) -> List<Page> {
 
 // The address that --first names, if it was given.
 fn first_address(ordering: Ordering, written: [Page]) -> Address? {
+  claim if ordering.first is some(typed) {
+    succeeds == written.any(each => each.address == typed.parse_digits(10))
+      and if succeeds { result == typed.parse_digits(10) }
+  } else {
+    succeeds and result is none
+  }
+
   digits = try ordering.first
   number = digits.parse_digits(10)
   page = written.first_where(page => page.address == number)

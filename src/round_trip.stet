@@ -9,7 +9,7 @@ import ./receiver { Message }
 import ./recording { Bit }
 import ./schedule
 import ./verdict { Row }
-import ./words { Payload, Word }
+import ./words { Address, Payload, Word }
 
 part proofs/round_trip, proofs/passing
 
@@ -40,16 +40,17 @@ pub proof fn every_page_comes_through(sent: [Page], flips: [Int], bits: [Bit], f
   }
 }
 
-// Such a recording passes `check` against the pages that it was made from.
+// Such a recording passes `check` against the pages that it was made from, whoever goes first.
 pub proof fn what_is_encoded_passes(
   written: [Page],
+  first: Address?,
   sent: [Page],
   flips: [Int],
   bits: [Bit],
   found: [Finding],
   judged: [Row],
 ) {
-  require pages.are_in_file_order(written), sent == schedule.order(written)
+  require pages.are_in_file_order(written), sent == schedule.order(written, first)
   require framing.is_recording_of(bits, batches.transmission(batches.lay_out(sent).words), flips)
   require found == findings.in_recording(framing.split(bits))
   require judged == verdict.rows(written, found)
@@ -57,7 +58,7 @@ pub proof fn what_is_encoded_passes(
   claim verdict.passes(judged)
 
   every_page_comes_through(sent, flips, bits, found)
-  the_schedule_is_allowed(written, sent)
+  the_schedule_is_allowed(written, first, sent)
   an_allowed_order_passes(written, sent, found, judged)
 }
 

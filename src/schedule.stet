@@ -24,6 +24,15 @@ pub fn order(pages: [Page], first: Address? = none) -> List<Page> {
         + pages_for(address, pages.filter(page => page.priority != :urgent))
   }
 
+  // All that's ahead of a page for `first` is its own, or else urgent while it's routine.
+  claim every later, page in result {
+    every ahead in result[..later] {
+      if page.address == first {
+        ahead.address == first or (ahead.priority == :urgent and page.priority == :routine)
+      }
+    }
+  }
+
   // Sorting out the slots never holds up the last urgent page, or the last page of all.
   spec written_urgent = moved_up(first, pages.filter(page => page.priority == :urgent))
   spec written_routine = moved_up(first, pages.filter(page => page.priority != :urgent))
@@ -32,7 +41,7 @@ pub fn order(pages: [Page], first: Address? = none) -> List<Page> {
 
   urgent = led_by(first, pages.filter(page => page.priority == :urgent), 0)
   routine = led_by(first, pages.filter(page => page.priority != :urgent), end_of_all(urgent, 0))
-  proof finish_in_two_parts(urgent, routine)
+  proof finish_in_two_parts(urgent, routine, 0)
   proof sooner_is_no_worse(written_routine, finish(urgent, 0), finish(written_urgent, 0))
   urgent + routine
 }
@@ -49,9 +58,28 @@ spec fn moved_up(first: Address?, pages: [Page]) -> List<Page> {
 
 // Sends the pages for `first` as given, and fits the rest to where those end.
 fn led_by(first: Address?, pages: [Page], start: Size) -> List<Page> {
+  claim is_permutation(result, pages)
+  claim every address: Address { pages_for(address, result) == pages_for(address, pages) }
+  claim every later in 0..result.size {
+    every earlier in 0..later {
+      if result[later].address == first { result[earlier].address == first }
+    }
+  }
+
+  claim finish(result, start) <= finish(moved_up(first, pages), start)
+
   leader = first else return shortened(pages, start)
   leading = pages.filter(page => page.address == leader)
-  leading + shortened(pages.filter(page => page.address != leader), end_of_all(leading, start))
+  rest = shortened(pages.filter(page => page.address != leader), end_of_all(leading, start))
+  proof finish_in_two_parts(leading, rest, start)
+  proof finish_in_two_parts(leading, pages.filter(page => page.address != leader), start)
+  prove every address: Address {
+    pages_for(address, leading + rest) == pages_for(address, pages)
+  } by {
+    moving_up_keeps_a_pagers_order(pages, leader, address)
+  }
+
+  leading + rest
 }
 
 // Keeps the order given unless another one ends sooner.

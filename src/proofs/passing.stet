@@ -48,8 +48,8 @@ proof fn a_pagers_pages_are_in_turn(sent: [Page], earlier: Int, later: Int) {
   claim goes_before(sent[earlier], sent[later])
 }
 
-proof fn the_schedule_is_allowed(written: [Page], sent: [Page]) {
-  require pages.are_in_file_order(written), sent == schedule.order(written)
+proof fn the_schedule_is_allowed(written: [Page], first: Address?, sent: [Page]) {
+  require pages.are_in_file_order(written), sent == schedule.order(written, first)
 
   claim is_allowed_order(sent, written)
 

@@ -1,13 +1,23 @@
 part of schedule
 
-proof fn finish_in_two_parts(first: [Page], second: [Page]) {
-  claim finish(first + second, 0) == finish(second, finish(first, 0))
+proof fn finish_in_two_parts(first: [Page], second: [Page], start: Int) {
+  claim finish(first + second, start) == finish(second, finish(first, start))
 }
 
 proof fn sooner_is_no_worse(pages: [Page], sooner: Int, later: Int) {
   require sooner <= later
 
   claim finish(pages, sooner) <= finish(pages, later)
+}
+
+proof fn moving_up_keeps_a_pagers_order(pages: [Page], leader: Address, address: Address) {
+  claim pages_for(address, pages_for(leader, pages))
+      + pages_for(address, pages.filter(page => page.address != leader))
+    == pages_for(address, pages)
+
+  if pages.size > 0 {
+    moving_up_keeps_a_pagers_order(pages[..pages.size - 1], leader, address)
+  }
 }
 
 proof fn sorting_keeps_a_pagers_order(
