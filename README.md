@@ -25,6 +25,25 @@ end with a function from `/0` to `/3` (the default), by which many pagers choose
 A page's airtime runs from its address to its last text word, with any sync words between. `plan`,
 `decode` and `check` take `--baud 512`, or any other speed.
 
+### Choosing who goes first
+`plan` and `encode` take `--first ADDRESS`, a plain number with no function. That pager's pages go to
+the front, whatever their functions, and the rest are fitted in after them. This can take more air, so
+the figure for "without reordering" may be the smaller one. An address with no page in the file is refused.
+
+    $ tmp/firepager plan examples/tuesday.txt --first 1200006
+        START   AIRTIME  ADDRESS    BATCH  SLOT  PRIORITY  TEXT
+     826.7 ms  293.3 ms  1200006/1      1     6  urgent    Chimney fire, 14 Mill Rd
+    1120.0 ms   26.7 ms  1200003/0      2     3  urgent
+    1413.3 ms  186.7 ms  1200000/1      3     0  urgent    Engine 2 respond
+    1680.0 ms  240.0 ms  1200021/3      3     5  routine   Hose test Saturday
+    1973.3 ms  213.3 ms  1200010/3      4     2  routine   Drill at 7 tonight
+
+    5 pages in 4 batches, 2293.3 ms on the air at 1200 baud.
+    26 idle words spent waiting for slots (48 without reordering).
+
+Urgent callouts still precede all routine notices. So that pager's routine pages wait for everyone's
+urgent ones, and then lead the routine ones. To send one sooner, write it as `urgent`.
+
 ## Encode and decode
 A recording is a text file of 0s and 1s, in which white space and `#` comments are ignored. `encode`
 labels each word, so that it's easy to damage one. Here `sed` flips a bit in one word, and two in
@@ -118,8 +137,11 @@ address aren't listed, and fail nothing by themselves. `decode` shows them.
 - Each line of a file that isn't blank or a comment becomes one page, in order and with that line's
   number, or the file is refused. A line is only refused as a bad page if it can't be read as one.
 - The schedule has every page exactly once, and no routine page ahead of an urgent one. Each pager gets
-  its pages of one priority in the order they were written. Reordering never delays the end of the
-  urgent pages, or of the last page.
+  its pages of one priority in the order they were written. All of that holds with `--first` too.
+- With `--first`, no other pager's page is ahead of one of that pager's, except an urgent page ahead of
+  a routine one. A number is refused just when no page has that address.
+- Reordering never delays the end of the urgent pages, or of the last page. With `--first`, that's
+  compared with moving that pager up and leaving the rest as written.
 - Each page is laid out in that order, with its address in its own slot, as soon as that comes round,
   and all of its text right behind. The rest is idle words, and each batch is led by a sync word.
   `encode` prints just that transmission, with its labels.
@@ -129,7 +151,8 @@ address aren't listed, and fail nothing by themselves. `decode` shows them.
 - From those bits, with up to one flip in every word, even the preamble's, the decoder finds just the
   pages that were sent, in order. Each is `ok`, with its own address, function and text. This is about
   one whole transmission, with nothing before or after it.
-- Those bits pass `check` against the pages that they were made from, even if some pages are alike.
+- Those bits pass `check` against the pages that they were made from, even if some pages are alike,
+  and with any `--first`.
 - Two to four flips in a word make it unreadable. If it's the first sync word, its batch isn't found.
 
 **Decoding any recording at all**
@@ -168,7 +191,8 @@ that a recording's labels have no line break.
 - All three tables, with their times and counts, the verdict's line, and that `plan` agrees with `encode`.
 - That `check` is quick. test/large_check.py times it on 100,000 pages for one pager.
 - With up to 16 pages of each priority, the search is exact, so no allowed order has fewer idle words.
-  That's compared with trying every order of up to six. Longer lists may not get the best order.
+  Pages for `--first` don't count toward the 16. That's compared with trying every order of up to six,
+  with and without `--first`. Longer lists may not get the best order.
 - That a batch which lost or gained bits doesn't seem to end on time, and that a false sync word is
   doubted.
 - That pages come through when a recording has several transmissions, a short preamble, or a dropout
