@@ -133,15 +133,16 @@ address aren't listed, and fail nothing by themselves. `decode` shows them.
   cut off at every possible length, take about 20 seconds.
 
 ## What's proved
-**Sending**
+**Sending with `encode`** (that `plan` shows the same is only tested)
 - Each line of a file that isn't blank or a comment becomes one page, in order and with that line's
-  number, or the file is refused. A line is only refused as a bad page if it can't be read as one.
+  number, or the file is refused. That a line is read rightly, and refused only if it's bad, is only tested.
 - The schedule has every page exactly once, and no routine page ahead of an urgent one. Each pager gets
   its pages of one priority in the order they were written. All of that holds with `--first` too.
-- With `--first`, no other pager's page is ahead of one of that pager's, except an urgent page ahead of
-  a routine one. A number is refused just when no page has that address.
-- Reordering never delays the end of the urgent pages, or of the last page. With `--first`, that's
-  compared with moving that pager up and leaving the rest as written.
+- With `--first`, that pager's urgent pages lead the urgent ones, and its routine pages lead the routine
+  ones. A number given to `--first` is refused just when no page has that address.
+- Reordering to save air never delays the end of the urgent pages, or of the last page, though a single
+  page may wait longer. That's compared with sending the urgent pages as written and then the routine
+  ones, with any `--first` pager moved to the front of each.
 - Each page is laid out in that order, with its address in its own slot, as soon as that comes round,
   and all of its text right behind. The rest is idle words, and each batch is led by a sync word.
   `encode` prints just that transmission, with its labels.
@@ -153,20 +154,20 @@ address aren't listed, and fail nothing by themselves. `decode` shows them.
   one whole transmission, with nothing before or after it.
 - Those bits pass `check` against the pages that they were made from, even if some pages are alike,
   and with any `--first`.
-- Two to four flips in a word make it unreadable. If it's the first sync word, its batch isn't found.
+- Two to four flips in a word of a batch make it unreadable. If it's the first sync word, its batch
+  isn't found.
 
 **Decoding any recording at all**
-- Every bit is in a word, preamble or noise. No readable sync word begins in preamble or noise, and in
-  each word's length of preamble, at most one bit in eight repeats the one before. A shorter last
-  piece may be judged with the bits before it.
+- No bit is skipped: each counts as part of a batch, as preamble or as noise. A readable sync word never
+  begins in preamble or noise, and only bits that nearly all alternate count as preamble.
 - An address's lowest three bits are the slot that it was heard in, counted from its batch's sync word.
-- Every address, piece of text, unreadable word, stretch of noise and batch that isn't trusted is
-  listed, and nothing else is.
+- Every address, piece of text, unreadable word, stretch of noise and `bad length` batch is listed, and
+  nothing else is.
 - An address is given only the text words that follow it with no break. Nothing after an unreadable
   word is given to the address before it.
-- A page is `ok` just when it runs up to an idle word or an address, and every batch that it touches,
-  up to that word, is trusted: it ended on time, and its sync word isn't in doubt. NOTES.md says what
-  counts as either.
+- A page is `ok` just when it runs up to an idle word or an address, and neither it nor that word is in
+  a `bad length` batch. Spotting lost or gained bits is only tested, and some damage can't be seen, so
+  `ok` doesn't prove that the page is what was sent.
 - A word in a batch that's all 0s or all 1s, or one flip from either, is unreadable and isn't a
   repair. It's never an address or text, and nothing after it is given to the address before it.
 - A page's airtime runs from the start of its address word to the end of its last word.
@@ -175,15 +176,17 @@ address aren't listed, and fail nothing by themselves. `decode` shows them.
 
 **Checking any recording at all** (src/verdict.stet)
 - `check` never passes unless every written page has its own `ok` heard page, with the same address,
-  function and text, urgent pages came before routine ones, and each pager's pages of one priority came
-  as written. Nor does it pass if a page for one of those addresses fits none of the written ones.
+  function and text. Among those heard pages, urgent ones came before routine ones, and each pager's
+  pages of one priority came as written. A `repeat` may come in any order.
+- It never passes if a page heard for an address in the file fits none of the written ones. A damaged
+  page fits with only the start of a text, or none, so a false alarm can pass if its text or address was lost.
 - Every written page and every heard page is in exactly one row, and text with no address is in none.
 - Pages are paired by the two rounds in NOTES.md, and each row has the result that the table above gives.
 - The exit code is 0 just when every row is `arrived`, `repeat` or `other`.
 
-The proofs stop at the findings and rows that the tables are made from. They cover calls that return.
-Indexes and arithmetic that the compiler can't prove safe are checked at run time, and so is the rule
-that a recording's labels have no line break.
+The proofs cover what goes into the tables, and not how it's printed. They don't rule out a crash or a
+hang. Indexes and arithmetic that the compiler can't prove safe are checked at run time, and so is the
+rule that a recording's labels have no line break.
 
 ## What's only tested
 - Reading files, refusing a lone CR in a comment, the command line, and reading a page's priority,
@@ -193,8 +196,8 @@ that a recording's labels have no line break.
 - With up to 16 pages of each priority, the search is exact, so no allowed order has fewer idle words.
   Pages for `--first` don't count toward the 16. That's compared with trying every order of up to six,
   with and without `--first`. Longer lists may not get the best order.
-- That a batch which lost or gained bits doesn't seem to end on time, and that a false sync word is
-  doubted.
+- That a batch is `bad length` if it got shorter or longer, or if its sync word is false. NOTES.md has
+  the rules, and the cases that they miss.
 - That pages come through when a recording has several transmissions, a short preamble, or a dropout
   after the end.
 - What's shown for text that has no address.
