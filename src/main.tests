@@ -750,3 +750,50 @@ fn shared_columns(printed: Str, others: Size) -> List<Text> {
     "{cells[..5].join(" ")} {cells[5 + others..].join(" ")}"
   })
 }
+
+test "a flip in the only idle word doesn't hide a gained bit" with scenarios {
+  // A 0 was put in ahead of the fifth word, so the last bit fell off the end.
+  heard = """
+    preamble*18 sync 493E0D1F D177CEAE E5BBA0B5 E093022E 0 A4F4F791 B87F6AFE EC9804CD 493E0D1F
+    E186EEF2 F1D3324F E681606E F2F0DB68 D9304443 CFDF7088 F600074F 1111101010001001110000011001011
+    """
+  expected = """
+    LINE     START  ADDRESS    PRIORITY  RESULT   STATUS       TEXT
+       1  506.7 ms  1200000/1  urgent    damaged  unconfirmed  Engine 2 respond
+       2         -  1200003/1  urgent    missing  -            Cancel, stand down
+       -  613.3 ms  1351322/3  -         other    unconfirmed  ␝|
+       -  666.7 ms  1938179/0  -         other    unconfirmed  ␒yACance|,\u{20}
+       -  800.0 ms  1990173/1  -         other    unconfirmed  ␛␙
+       -  853.3 ms  1702894/3  -         other    unconfirmed  o␀␀/␑
+
+    FAIL: 0 of 2 arrived, 0 too early, 1 damaged, 1 missing, 0 unexpected.
+
+    """
+  expect_verdict(callout + cancellation, heard, 1, expected)
+}
+
+test "a recording that stops at a batch's end doesn't hide a lost bit" with scenarios {
+  // The last word lost its first bit, and reads as an address.
+  heard = """
+    preamble*18 sync 493E0D1F D177CEAE E5BBA0B5 E093022E A4F4F791 B87F6AFE EC9804CD 493E03CC
+    idle*4 493E0D1F E1172931 EDBBA377 F3C13361 sync B969EA18 99A054A7 98B02AD9 B32CDB18 9B049191
+    C9800105 idle*4 493E5D62 89F79E98 E9822D15 F4F39472 F059657B 32F5D6A4
+    """
+  expected = """
+        START   AIRTIME  ADDRESS    REPAIRS  STATUS       TEXT
+     506.7 ms  186.7 ms  1200000/1        0  ok           Engine 2 respond
+     693.3 ms   26.7 ms  1200003/0        0  ok
+     826.7 ms  293.3 ms  1200006/1        0  unconfirmed  Chimney fire, 14 Mill Rd
+     933.3 ms  453.3 ms  ?                0  bad length
+    1226.7 ms  133.3 ms  1200021/3        0  unconfirmed  Hose test S
+    1360.0 ms   26.7 ms  834935/2         1  unconfirmed
+
+    5 pages heard, 2 ok, in 1386.7 ms at 1200 baud.
+    1 bit repaired, 0 words unreadable.
+
+    """
+  with_tool(() => {
+    expect run_command("decode", input: recording_of(heard))
+      == CommandResult { exit_code: 1, stdout: expected }
+  })
+}
