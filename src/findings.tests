@@ -150,3 +150,36 @@ test "a slip ahead of an idle word is seen, even if the recording keeps its leng
   listed = found(changed).filter(finding => finding.end > last_batch).map(finding => finding.status)
   expect listed.has(:bad_length) and not listed.has(:ok) and not listed.has(:cut_off)
 }
+
+test "whatever slips in the batch that a recording stops with, no wrong page is trusted" (
+  samples: Few,
+  batch: u8,
+  place: u16,
+  count: PartOfAWord,
+  filler: Bit?,
+  flips: [Flip; 7],
+) {
+  sent = pages_of(samples)
+  var bits = bits_of(sent)
+  for word in 0..bits.size / 32 {
+    if flips[word % 7] < 32 { bits[word * 32 + flips[word % 7]] ^= 1 }
+  }
+
+  // The recorder stops after any batch, however many bits were lost or repeated.
+  end = 576 + 544 * (1 + Int(batch) % ((bits.size - 576) / 544))
+  for slip in [1, count] {
+    at = end - slip - place % (544 - slip)
+    changed = match filler {
+      some(bit) => bits[..at] + bits[at + slip..end] + List.filled(slip, bit)
+      none => bits[..at + slip] + bits[at..end - slip]
+    }
+
+    for finding in found(changed) {
+      texts = sent
+        .filter(page => finding.recipient == (page.address, page.function))
+        .map(page => page.text)
+      if finding.status == :ok { expect texts.any(text => text == finding.text) }
+      if finding.status == :cut_off { expect texts.any(text => text.starts_with(finding.text)) }
+    }
+  }
+}

@@ -458,6 +458,19 @@ pub proof fn no_other_word_is_taken_for_a_sync_word(bits: [Bit], at: Size) {
   if word_at(bits, at) is some(heard) { words.four_flips_make_no_other_word(:sync, heard) }
 }
 
+// If a recording stops just at a batch's end, only an idle word can show that the batch is still in
+// step. So it's never trusted unless that's the last of its words that could be read.
+pub proof fn a_last_batch_needs_an_idle_word(bits: [Bit], spans: [Span], sync: Size) {
+  require spans == split(bits), sync < spans.size
+  require spans[sync].place == 0, spans[sync].start + 17 * 32 == bits.size
+  require not spans[sync].may_have_slipped
+
+  claim any last in sync..spans.size {
+    spans[last].content == :idle
+      and every later in last + 1..spans.size { spans[later].content == :unreadable }
+  }
+}
+
 pub proof fn spans_are_in_order(spans: [Span], bits: [Bit]) {
   require accounts_for(spans, bits, bits.size)
 
