@@ -29,6 +29,8 @@ Rules 7, 8 and 10 are about damage that can be seen. README.md and the other rul
     address never counts toward any page.
 13. What `encode` makes of a file passes `check` against that file, even with one flip in every word.
 14. `plan` shows just what `encode` sends, given the same file and the same `--first`.
+15. When a recording stops exactly at a batch's end, that batch is never trusted unless its last readable
+    word is idle.
 
 ## Other rules
 - The format is POCSAG with 7-bit text, and a "slot" is a POCSAG frame, which has room for two codewords.
@@ -56,9 +58,8 @@ Rules 7, 8 and 10 are about damage that can be seen. README.md and the other rul
 - Bits between batches are judged 32 at a time. They're preamble if at most one in eight repeats the
   bit before, and otherwise `no sync`. A shorter last piece is also preamble if the last 32 bits are.
 - A batch ends on time if a sync word with up to four flips comes next, or its last word is idle and no
-  readable word follows, or the recording ends there and no idle word, or at least its first half at
-  the very end, lies across the batch's own words. A dropout isn't a readable word.
-  A batch with a second sync word among its words never ends on time.
+  readable word follows, or the recording ends there and its last readable word is idle. A dropout
+  isn't a readable word. A batch with a second sync word among its words never ends on time.
 - Parts of two words can spell a sync word. So a batch with a sync or idle word lying across its own
   words is `bad length` too, unless it has an idle word of its own, or comes just after a trusted
   batch or 544 bits of preamble.
@@ -66,7 +67,7 @@ Rules 7, 8 and 10 are about damage that can be seen. README.md and the other rul
 - An unreadable word casts no doubt on the words beside it, or on the rest of its batch. So a dropout over
   part of a word can give a wrong `ok` page (11 of 6,000 dropouts of 8 to 200 bits did). So can a batch
   that slips and keeps its length: one that loses a bit and gains another (about one in nine), or the last
-  in a recording of a fixed length, if it slips by a whole word or loses most of its only idle word.
+  in a recording of a fixed length, if it slips by whole words and its last readable one is still idle.
 - A last idle word isn't enough to trust a batch. After a finished transmission, random noise begins with
   a readable word about once in 70 times, and so can one or two stray bits ahead of a sync word. The last
   batch's good pages are then `unconfirmed`.

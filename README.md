@@ -81,6 +81,10 @@ can look like another word. The loss of exactly a batch's worth of bits leaves n
 the loss of whole batches at either end of a transmission, unless that splits a page. A batch that
 slips but keeps its length, as when it loses one bit and gains another, can have wrong pages that are `ok`.
 
+When a recording stops exactly at a batch's end, that batch ends on time just when its last readable word
+is an idle word. So good pages are `unconfirmed` if such a batch was cut from a longer transmission and
+doesn't end with an idle word, or if its only closing idle word is unreadable.
+
 ### Dropouts
 When the signal drops out, a recording has a stretch of only 0s or only 1s. So a word that's all 0s
 or all 1s, or one flip from either, isn't readable. In a batch it's `unreadable` like any other, and
@@ -168,6 +172,7 @@ address aren't listed, and fail nothing by themselves. `decode` shows them.
 - A page is `ok` just when it runs up to an idle word or an address, and neither it nor that word is in
   a `bad length` batch. Spotting lost or gained bits is only tested, and some damage can't be seen, so
   `ok` doesn't prove that the page is what was sent.
+- A batch that ends exactly where the recording stops is `bad length` unless its last readable word is idle.
 - A word in a batch that's all 0s or all 1s, or one flip from either, is unreadable and isn't a
   repair. It's never an address or text, and nothing after it is given to the address before it.
 - A page's airtime runs from the start of its address word to the end of its last word.

@@ -1,7 +1,8 @@
 import ./batches
+import ./words
 import ./pages
 import ./recording { Bit }
-import ./samples { Dropout, Sample, bits_of, bits_of_words, pages_of, with_dropouts }
+import ./samples { Dropout, Sample, bits_of, pages_of, with_dropouts }
 
 type Few = List<Sample> where it.size <= 8
 type Slip = Int where 1 <= it <= 100
@@ -136,19 +137,28 @@ test "a slip ahead of an idle word is seen, even if the recording keeps its leng
   count: PartOfAWord,
   filler: Bit?,
 ) {
-  sent = batches.lay_out(pages_of(samples)).words
-  bits = bits_of_words(sent)
+  bits = bits_of(pages_of(samples))
   last_batch = bits.size - 544
   at = last_batch + 32 + place % (14 * 32 - count)
   changed = match filler {
     some(bit) => bits[..at] + bits[at + count..] + List.filled(count, bit)
-    none if sent[sent.size - 2] == :idle or count <= 16 =>
-      bits[..at + count] + bits[at..bits.size - count]
-    none => return  // Most of the only idle word would go over the end. See NOTES.md.
+    none => bits[..at + count] + bits[at..bits.size - count]
   }
 
   listed = found(changed).filter(finding => finding.end > last_batch).map(finding => finding.status)
-  expect listed.has(:bad_length) and not listed.has(:ok) and not listed.has(:cut_off)
+  readable = changed[last_batch..].chunks(32).filter_map(heard => words.read(number_in(heard)))
+  if readable.last() is some((:idle, _)) {
+    // That word is ahead of the slip, which left nothing behind it that could be misread.
+    expect listed.last() == :unreadable and not listed.has(:bad_length)
+  } else {
+    expect listed.has(:bad_length) and not listed.has(:ok) and not listed.has(:cut_off)
+  }
+}
+
+fn number_in(bits: [Bit]) -> u32 {
+  var number: u32 = 0
+  for bit in bits { number = (number << 1) | bit }
+  number
 }
 
 test "whatever slips in the batch that a recording stops with, no wrong page is trusted" (

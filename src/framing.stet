@@ -147,13 +147,16 @@ spec fn repeats_in(bits: [Bit], from: Int, to: Int) -> Int {
 }
 
 // The batch at `start` has no second sync word. Then another batch begins, or its last word is idle
-// and no readable word follows, or the recording ends with no idle word out of step.
+// and no readable word follows, or the recording ends there and its last readable word is idle.
 spec fn is_on_time(bits: [Bit], start: Size) -> Bool {
   end = start + 17 * 32
   if end > bits.size { return false }
   has_stopped = read_word(bits, end - 32) is some((:idle, _)) and read_word(bits, end) is none
-  has_run_out =
-    end == bits.size and not (has_stray(bits, start, idle_codeword) or ends_inside_idle_word(bits))
+  has_run_out = end == bits.size and any last in 1..17 {
+    read_word(bits, start + 32 * last) is some((:idle, _))
+      and every later in last + 1..17 { read_word(bits, start + 32 * later) is none }
+  }
+
   (resembles_sync(bits, end, flips: 4) or has_stopped or has_run_out)
     and every place in 1..17 { not resembles_sync(bits, start + 32 * place, flips: 1) }
 }
@@ -256,25 +259,19 @@ fn ends_on_time(bits: [Bit], start: Size) -> Bool {
   if resembles_sync(bits, end) { return true }
 
   // A recorder that takes a fixed number of bits stops here even after a slip.
-  if end == bits.size
-      and not (has_stray(bits, start, idle_codeword) or ends_inside_idle_word(bits)) {
-    return true
-  }
+  if end == bits.size { return last_readable_word(bits, start) == :idle }
 
   // Otherwise the transmitter has to have stopped here, just after an idle word.
   read_word(bits, end - word_bits) is some((:idle, _)) and read_word(bits, end) is none
 }
 
-// The recording stops partway through an idle word, with at least half of it heard.
-fn ends_inside_idle_word(bits: [Bit]) -> Bool {
-  require bits.size >= word_bits
-
-  last = word_at(bits, bits.size - word_bits) else panic("there's a whole word")
-  for missing in 1..=word_bits / 2 {
-    if (last ^ (idle_codeword >> missing)) <<% missing == 0 { return true }
+// The sync word of the batch at `start` doesn't count.
+fn last_readable_word(bits: [Bit], start: Size) -> Word? {
+  for place in reverse 1..1 + batch_words {
+    if read_word(bits, start + place * word_bits) is some((word, _)) { return word }
   }
 
-  false
+  none
 }
 
 // Parts of two words can spell a sync word. The batch that seems to follow it is out of step, so
@@ -468,6 +465,28 @@ pub proof fn a_last_batch_needs_an_idle_word(bits: [Bit], spans: [Span], sync: S
   claim any last in sync..spans.size {
     spans[last].content == :idle
       and every later in last + 1..spans.size { spans[later].content == :unreadable }
+  }
+
+  a_trusted_batch_goes_on(spans, bits, sync, 16)
+  prove spans.size == sync + 17
+  spec start = spans[sync].start
+  prove every index in sync..spans.size {
+    (spans[index].content == :unreadable) == (read_word(bits, start + 32 * (index - sync)) is none)
+  } by {
+    a_trusted_batch_goes_on(spans, bits, sync, index - sync)
+  }
+
+  prove is_on_time(bits, start)
+  prove any last in 1..17 {
+    read_word(bits, start + 32 * last) is some((:idle, _))
+      and every later in last + 1..17 { read_word(bits, start + 32 * later) is none }
+  }
+
+  if spans.find_last_where(span => span.content != :unreadable) is some(last) {
+    prove last > sync
+    a_trusted_batch_goes_on(spans, bits, sync, last - sync)
+    prove read_word(bits, start + 32 * (last - sync)) is some((:idle, _))
+    prove spans[last].content == :idle
   }
 }
 

@@ -100,6 +100,17 @@ test "a batch that's cut short is doubted" {
   expect picture(two_batches()[..1200]) == "PS..............At!t~"
 }
 
+test "a batch that the recording stops with is trusted just if its last readable word is idle" {
+  expect picture(two_batches()[..1120]) == "P!..............At"
+
+  // Dropouts take its words, from the last one back.
+  lost = each(1..=16)
+  bits = two_batches()[..1664 - 32 * lost] + List.filled(32 * lost, each(Bit(0), Bit(1)))
+  sync = if lost < 13 { "S" } else { "!" }
+  left = "ttt.............".first_bytes(16 - lost)
+  expect picture(bits) == "PS..............At{sync}{left}{"?".repeat(lost)}"
+}
+
 test "any bits at all are accounted for" (before: List<Bit>, cut: u16, after: List<Bit>) {
   bits = before + two_batches().first_items(cut % 2000) + after
   expect split(bits).sum(span => span.end - span.start) == bits.size

@@ -197,11 +197,12 @@ test "a dropout in a text doesn't begin a page" with scenarios {
 
 test "a dropout with a flipped bit isn't repaired" with scenarios {
   expected = """
-       START   AIRTIME  ADDRESS    REPAIRS  STATUS      TEXT
-    506.7 ms  106.7 ms  1200000/1        1  cut off     Engine 2
+       START   AIRTIME  ADDRESS    REPAIRS  STATUS       TEXT
+    480.0 ms  453.3 ms  ?                0  bad length
+    506.7 ms  106.7 ms  1200000/1        1  unconfirmed  Engine 2
     613.3 ms   26.7 ms  ?                0  unreadable
-    640.0 ms   53.3 ms  ?                0  no address  pond
-    693.3 ms  213.3 ms  1200003/1        0  cut off     Cancel, stand down
+    640.0 ms   53.3 ms  ?                0  no address   pond
+    693.3 ms  213.3 ms  1200003/1        0  unconfirmed  Cancel, stand down
     906.7 ms   26.7 ms  ?                0  unreadable
 
     2 pages heard, 0 ok, in 933.3 ms at 1200 baud.
@@ -209,7 +210,7 @@ test "a dropout with a flipped bit isn't repaired" with scenarios {
 
     """
   with_tool(() => {
-    // Line 20 keeps its own word, with one flip.
+    // Line 20 keeps its own word, with one flip. Line 34 was the batch's only idle word.
     input =
       overwritten(callout + cancellation, [(20, 0xD177_CCAE), (23, 0x7FFF_FFFF), (34, 1 << 20)])
     expect run_command("decode", input: input) == CommandResult { exit_code: 1, stdout: expected }
@@ -790,6 +791,27 @@ test "a recording that stops at a batch's end doesn't hide a lost bit" with scen
 
     5 pages heard, 2 ok, in 1386.7 ms at 1200 baud.
     1 bit repaired, 0 words unreadable.
+
+    """
+  with_tool(() => {
+    expect run_command("decode", input: recording_of(heard))
+      == CommandResult { exit_code: 1, stdout: expected }
+  })
+}
+
+test "a slip that leaves nothing readable after an idle word spares the page" with scenarios {
+  heard = """
+    preamble*18 sync 493E0D1F D177CEAE E5BBA0B5 E093022E A4F4F791 B87F6AFE EC9804CD idle*7
+    F513832E*2
+    """
+  expected = """
+       START   AIRTIME  ADDRESS    REPAIRS  STATUS      TEXT
+    506.7 ms  186.7 ms  1200000/1        0  ok          Engine 2 respond
+    880.0 ms   26.7 ms  ?                0  unreadable
+    906.7 ms   26.7 ms  ?                0  unreadable
+
+    1 page heard, 1 ok, in 933.3 ms at 1200 baud.
+    0 bits repaired, 2 words unreadable.
 
     """
   with_tool(() => {

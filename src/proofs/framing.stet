@@ -1,5 +1,20 @@
-// Why a transmission is read whole, with up to one flip in each word.
+// Why a trusted batch has all of its words, and why a transmission is read whole, with up to one
+// flip in each word.
 part of framing
+
+proof fn a_trusted_batch_goes_on(spans: [Span], bits: [Bit], sync: Size, place: Size) {
+  require accounts_for(spans, bits, bits.size), sync < spans.size, place <= 16
+  require spans[sync].place == 0, not spans[sync].may_have_slipped
+  decreases place
+
+  claim sync + place < spans.size
+    and spans[sync + place].start == spans[sync].start + 32 * place
+    and spans[sync + place].place is some(found)
+    and found == place
+    and not spans[sync + place].may_have_slipped
+
+  if place > 0 { a_trusted_batch_goes_on(spans, bits, sync, place - 1) }
+}
 
 spec fn with_flip(word: u32, flip: Int) -> u32 {
   claim every bit in 0..32 {
