@@ -819,3 +819,23 @@ test "a slip that leaves nothing readable after an idle word spares the page" wi
       == CommandResult { exit_code: 1, stdout: expected }
   })
 }
+
+test "a line separator in a comment doesn't hide a callout" with scenarios {
+  input = "urgent 1200000 Drill\n# café\n# note\u{2028}urgent 1200003 Fire\n"
+  with_tool(() => {
+    expect run_command(each("plan", "encode"), input: input)
+      == refusal("line 3: {break_message("a line separator (U+2028)")}")
+  })
+}
+
+test "a form feed in a comment doesn't hide a sync word" with scenarios {
+  heard = "{recording_of("preamble*18").trim()}  # preamble\u{C}{recording_of("sync idle*16")}"
+  with_tool(() => {
+    expect run_command("check pages", input: heard)
+      == refusal("recording: line 18: {break_message("a form feed")}")
+  })
+}
+
+fn break_message(name: Str) -> Text {
+  "a comment can't hold {name}, which an editor may show as a new line"
+}
