@@ -69,9 +69,21 @@ fn check_comments(contents: [u8]) {
   }
 }
 
+// No editor would show any of this line's comment as a line of its own.
+spec fn hides_nothing(line: [u8]) -> Bool {
+  comment = line.cut('#').1 else return true
+  not comment.trim_end().has('\r')
+    and every mark in ["\u{2028}", "\u{2029}", "\u{85}", "\u{B}", "\u{C}"] {
+      not comment.contains(mark)
+    }
+}
+
 fn read_pages(file: cli.FileOrDash?) -> List<Page> {
   claim if succeeds {
-    any read(_) returned contents { result == pages.parse(contents) }
+    any read(_) returned contents {
+      result == pages.parse(contents)
+        and every line in contents.parts('\n') { pages.has_page(line) or hides_nothing(line) }
+    }
   }
 
   contents = read(file)
@@ -128,7 +140,10 @@ fn print_lines(lines: [recording.Line]) {
 
 fn read_bits(file: cli.FileOrDash?) -> List<recording.Bit> {
   claim if succeeds {
-    any read(_) returned contents { result == recording.parse(contents) }
+    any read(_) returned contents {
+      result == recording.parse(contents)
+        and every line in contents.parts('\n') { hides_nothing(line) }
+    }
   }
 
   contents = read(file)

@@ -839,3 +839,37 @@ test "a form feed in a comment doesn't hide a sync word" with scenarios {
 fn break_message(name: Str) -> Text {
   "a comment can't hold {name}, which an editor may show as a new line"
 }
+
+const line_breaks: List<(Text, Text)> = [
+  ("\u{2028}", "a line separator (U+2028)"),
+  ("\u{2029}", "a paragraph separator (U+2029)"),
+  ("\u{85}", "a next-line character (U+0085)"),
+  ("\u{B}", "a vertical tab"),
+  ("\u{C}", "a form feed"),
+]
+
+// Any characters but NUL, and those that can end a line.
+fn on_one_line(characters: [Char]) -> Text {
+  characters
+    .filter(character => Int(character) is not 0 | 0x0A..=0x0D | 0x85 | 0x2028 | 0x2029)
+    .map(character => "{character}")
+    .join("")
+}
+
+test "a comment is refused just when it holds a line break" (before: List<Char>, after: List<Char>)
+    with scenarios {
+  // These share bytes with the line breaks.
+  head = "#{on_one_line(before)}Ņ…‧₨{on_one_line(after)}"
+  with_tool(() => {
+    for command, rest in Map.of_pairs([("plan", two_pages), ("decode", "10")]) {
+      for lead in ["", "\u{FEFF}", " \t\u{C}", "\n\r\n"] {
+        expect run_command(command, input: "{lead}{head}\n{rest}")
+          == run_command(command, input: rest)
+        for (line_break, name) in line_breaks {
+          expect run_command(command, input: "{lead}{head}{line_break}{on_one_line(after)}\n{rest}")
+            == refusal("line {lead.count("\n") + 1}: {break_message(name)}")
+        }
+      }
+    }
+  })
+}

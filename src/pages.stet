@@ -111,7 +111,7 @@ pub fn parse(file: [u8]) -> List<Page> {
   pages
 }
 
-spec fn has_page(line: [u8]) -> Bool { line.trim().first() is some(first) and first != '#' }
+pub spec fn has_page(line: [u8]) -> Bool { line.trim().first() is some(first) and first != '#' }
 
 spec fn is_on_its_line(page: Page, file: [u8]) -> Bool {
   opaque
