@@ -31,6 +31,7 @@ Rules 7, 8 and 10 are about damage that can be seen. README.md and the other rul
 14. `plan` shows just what `encode` sends, given the same file and the same `--first`.
 15. When a recording stops exactly at a batch's end, that batch is never trusted unless its last readable
     word is idle.
+16. No comment hides a page or bits behind a line break.
 
 ## Other rules
 - The format is POCSAG with 7-bit text, and a "slot" is a POCSAG frame, which has room for two codewords.
@@ -48,8 +49,9 @@ Rules 7, 8 and 10 are about damage that can be seen. README.md and the other rul
 - A file with a bad line, or with no pages, sends nothing. The first bad line is named.
 - In a file of pages, # begins a comment only at the start of a line. A priority may be in any case,
   and the blanks around a text are dropped.
-- Lines end with LF or CR LF. In either kind of file, a comment that goes on past a lone CR is refused,
-  ahead of any other mistake, since it could hide a page.
+- Lines end with LF or CR LF, and are counted by their LFs. In either kind of file, a comment is refused if
+  it goes on past a lone CR, or holds U+2028, U+2029, U+0085, a vertical tab or a form feed, even at its end.
+  The first such line is named, ahead of any other mistake. A lone CR after a # in a page's text counts too.
 - A transmission is 576 bits of preamble and then whole batches. It always ends with an idle word,
   even if that takes another batch.
 - Priority isn't sent, so `decode` can't show it. It reads every function's text as 7-bit characters.

@@ -137,6 +137,11 @@ address aren't listed, and fail nothing by themselves. `decode` shows them.
   cut off at every possible length, take about 20 seconds.
 
 ## What's proved
+**Reading either kind of file**
+- No file is accepted if a comment goes on past a lone CR, or holds U+2028, U+2029, U+0085, a vertical tab
+  or a form feed. An editor may show those as a new line, so they could hide a page or bits. That other
+  comments are accepted is only tested.
+
 **Sending with `encode`** (that `plan` shows the same is only tested)
 - Each line of a file that isn't blank or a comment becomes one page, in order and with that line's
   number, or the file is refused. That a line is read rightly, and refused only if it's bad, is only tested.
@@ -194,8 +199,8 @@ hang. Indexes and arithmetic that the compiler can't prove safe are checked at r
 rule that a recording's labels have no line break.
 
 ## What's only tested
-- Reading files, refusing a lone CR in a comment, the command line, and reading a page's priority,
-  address and text from its line.
+- Reading files, the line and the reason that a refusal gives, the command line, and reading a page's
+  priority, address and text from its line.
 - All three tables, with their times and counts, the verdict's line, and that `plan` agrees with `encode`.
 - That `check` is quick. test/large_check.py times it on 100,000 pages for one pager.
 - With up to 16 pages of each priority, the search is exact, so no allowed order has fewer idle words.

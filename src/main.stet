@@ -47,31 +47,77 @@ const lost_output_code: u8 = 3
 
 type BadInput { message: Text }
 
-fn read(file: cli.FileOrDash?) -> List<u8> {
-  contents = io.reader_or_stdin(file?.path()).read_all() catch e {
-    fail BadInput { message: "{e}" }
-  }
+type FileKind = of_pages | of_bits
 
-  check_comments(contents)
-  contents.strip_prefix("\u{FEFF}") else contents  // Some editors begin a file with this mark.
+fn read(file: cli.FileOrDash?, kind: FileKind) -> List<u8> {
+  saved = io.reader_or_stdin(file?.path()).read_all() catch e { fail BadInput { message: "{e}" } }
+
+  contents = saved.strip_prefix("\u{FEFF}") else saved  // Some editors begin a file with this mark.
+  check_comments(contents, kind)
+  contents
 }
 
-// A comment runs up to an LF. If it has a CR, an editor may show the rest as a line of its own.
-fn check_comments(contents: [u8]) {
+table LineBreak       | text: Str  | title: Str {
+  line_separator      | "\u{2028}" | "a line separator (U+2028)"
+  paragraph_separator | "\u{2029}" | "a paragraph separator (U+2029)"
+  next_line           | "\u{85}"   | "a next-line character (U+0085)"
+  vertical_tab        | "\u{B}"    | "a vertical tab"
+  form_feed           | "\u{C}"    | "a form feed"
+}
+
+// A comment runs up to an LF. After any other line break, an editor may show the rest as a line of
+// its own.
+fn check_comments(contents: [u8], kind: FileKind) {
+  claim if succeeds {
+    every line in contents.parts('\n') {
+      kind == :of_pages and pages.has_page(line) or hides_nothing(line)
+    }
+  }
+
   var number = 0
   for line in contents.split('\n') {
+    invariant 0 <= number <= contents.parts('\n').size
+    invariant _rest.remaining() == contents.parts('\n')[number..]
+    invariant every done in contents.parts('\n')[..number] {
+      kind == :of_pages and pages.has_page(done) or hides_nothing(done)
+    }
+
     number += 1
-    if line.cut('#').1 is some(comment) and comment.trim_end().has('\r') {
+    comment = line.cut('#').1 else continue
+    if is_plain(comment) { continue }  // Most are, and this is quicker than the searches below.
+    if comment.trim_end().has('\r') {
       fail BadInput {
         message: "line {number}: a comment has to end with LF or CR LF, and not with CR alone",
+      }
+    }
+
+    if kind == :of_pages and not pages.is_comment(line) { continue }
+    if LineBreak.all.first_where(each => comment.contains(each.text)) is some(found) {
+      fail BadInput {
+        message: "line {number}: a comment can't hold {found.title}, which an editor may show as a new line",
       }
     }
   }
 }
 
+fn is_plain(comment: [u8]) -> Bool {
+  claim if result { has_no_break(comment) }
+
+  prove every byte in comment.trim_end() { comment.has(byte) }
+  prove every mark in ["\u{2028}", "\u{2029}", "\u{85}", "\u{B}", "\u{C}"] {
+    if comment.contains(mark) { comment.has(mark.bytes[0]) }
+  }
+
+  comment.all(byte => byte is ' '..='~')
+}
+
 // No editor would show any of this line's comment as a line of its own.
 spec fn hides_nothing(line: [u8]) -> Bool {
   comment = line.cut('#').1 else return true
+  has_no_break(comment)
+}
+
+spec fn has_no_break(comment: [u8]) -> Bool {
   not comment.trim_end().has('\r')
     and every mark in ["\u{2028}", "\u{2029}", "\u{85}", "\u{B}", "\u{C}"] {
       not comment.contains(mark)
@@ -80,13 +126,13 @@ spec fn hides_nothing(line: [u8]) -> Bool {
 
 fn read_pages(file: cli.FileOrDash?) -> List<Page> {
   claim if succeeds {
-    any read(_) returned contents {
+    any read(_, _) returned contents {
       result == pages.parse(contents)
         and every line in contents.parts('\n') { pages.has_page(line) or hides_nothing(line) }
     }
   }
 
-  contents = read(file)
+  contents = read(file, :of_pages)
   written = pages.parse(contents) catch e {
     fail BadInput { message: "line {e.number}: {e.problem.message}" }
   }
@@ -140,13 +186,13 @@ fn print_lines(lines: [recording.Line]) {
 
 fn read_bits(file: cli.FileOrDash?) -> List<recording.Bit> {
   claim if succeeds {
-    any read(_) returned contents {
+    any read(_, _) returned contents {
       result == recording.parse(contents)
         and every line in contents.parts('\n') { hides_nothing(line) }
     }
   }
 
-  contents = read(file)
+  contents = read(file, :of_bits)
   recording.parse(contents) catch e {
     fail BadInput { message: "line {e.line}: a recording has only 0s, 1s and # comments" }
   }

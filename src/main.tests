@@ -873,3 +873,50 @@ test "a comment is refused just when it holds a line break" (before: List<Char>,
     }
   })
 }
+
+test "a line break is refused even at a comment's end, and ranks with a lone CR" with scenarios {
+  (line_break, name) = each(line_breaks)
+  command = each("plan", "encode", "decode")
+  with_tool(() => {
+    ending = each("", "\n", "\r\n")
+    expect run_command(command, input: "soon\n#{line_break}{ending}")
+      == refusal("line 2: {break_message(name)}")
+    expect run_command(command, input: "#{line_break}\n#\rx")
+      == refusal("line 1: {break_message(name)}")
+    expect run_command(command, input: "#\rx\n#{line_break}")
+      == refusal("line 1: {lone_return_message}")
+  })
+}
+
+test "a # begins a comment anywhere in a recording, but not in a page's text" with scenarios {
+  (line_break, name) = each(line_breaks)
+  with_tool(() => {
+    expect run_command("decode", input: "10 #4{line_break}10")
+      == refusal("line 1: {break_message(name)}")
+    expect run_command("plan", input: "urgent 8 Fire at #4{line_break}urgent 9 Go")
+      == refusal("line 1: {pages.Problem.bad_text.message}")
+
+    // A form feed is still white space outside a comment.
+    expect run_command("plan", input: "urgent 8 Fire at #4\u{C}")
+      == run_command("plan", input: "urgent 8 Fire at #4")
+  })
+}
+
+test "a comment may have accents and the like" with scenarios {
+  expected = """
+       START  AIRTIME  ADDRESS    BATCH  SLOT  PRIORITY  TEXT
+    506.7 ms  80.0 ms  1200000/3      1     0  urgent    Drill
+
+    1 page in 1 batch, 933.3 ms on the air at 1200 baud.
+    0 idle words spent waiting for slots (0 without reordering).
+
+    """
+  with_tool(() => {
+    expect run_command("plan", input: "# Zoë’s list … Ņ €5\r\nurgent 1200000 Drill\r\n")
+      == CommandResult { stdout: expected }
+
+    // Windows-1252 writes its ellipsis as the byte 0x85.
+    scenarios.write_file("pages", concat(["# list ", [0x85], "\nurgent 1200000 Drill"]))
+    expect run_command("plan pages") == CommandResult { stdout: expected }
+  })
+}

@@ -71,7 +71,10 @@ fn parse_page(line: [u8], number: Int) -> Page {
   }
 }
 
-// Skips blank lines, and those that begin with #.
+// A # anywhere else is part of a page.
+pub fn is_comment(line: [u8]) -> Bool { line.trim().starts_with("#") }
+
+// Skips blank lines and comments.
 pub fn parse(file: [u8]) -> List<Page> {
   // There's a page for each of the other lines.
   claim if succeeds {
@@ -103,7 +106,7 @@ pub fn parse(file: [u8]) -> List<Page> {
 
     number += 1
     line = untrimmed.trim()
-    if line.is_empty() or line.starts_with("#") { continue }
+    if line.is_empty() or is_comment(untrimmed) { continue }
     page = parse_page(line, number) catch problem { fail BadLine { number, problem } }
     pages.push(page)
   }
