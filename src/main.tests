@@ -920,3 +920,14 @@ test "a comment may have accents and the like" with scenarios {
     expect run_command("plan pages") == CommandResult { stdout: expected }
   })
 }
+
+const repeated_first_message = "--first: can only be given once (see --help)"
+
+test "a second --first doesn't cancel the first" with scenarios {
+  with_tool(() => {
+    expect run_command("encode --first 1200003 --first 1200000", input: callout + cancellation)
+      == refusal(repeated_first_message)
+    expect run_command("plan --first x --first 1200003", input: callout + cancellation)
+      == refusal("--first: has to be a plain number, with no function (see --help)")
+  })
+}
