@@ -931,3 +931,29 @@ test "a second --first doesn't cancel the first" with scenarios {
       == refusal("--first: has to be a plain number, with no function (see --help)")
   })
 }
+
+type Repeats = List<(u8, Bool)> where 2 <= it.size <= 5
+
+test "however --first is repeated, it's refused before the file is read" (uses_of_it: Repeats)
+    with scenarios {
+  values = ["8", "08", "1234567", "1200060", "x"]
+  given = uses_of_it.map(((choice, is_joined)) => {
+    "--first{if is_joined { "=" } else { " " }}{values[Int(choice) % values.size]}"
+  })
+
+  with_tool(() => {
+    for command in ["plan", "encode"] {
+      for file in ["pages", "missing", "-"] {
+        ran = run_command("{command} {given[0]} {file} {given[1..].join(" ")}", input: "soon")
+        expect ran.exit_code == 2 and ran.stdout == ""
+        expect ran.stderr.starts_with("firepager: --first: ")
+      }
+    }
+  })
+}
+
+test "--baud can still be repeated, and the last one counts" with scenarios {
+  with_tool(() => {
+    expect run_command("plan pages --baud 2400 --baud 512") == run_command("plan pages --baud 512")
+  })
+}
