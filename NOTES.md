@@ -1,10 +1,7 @@
 # Notes
 
 ## Open questions
-- Should `--first` put a pager's routine pages ahead of other pagers' urgent ones? Its ticket says that
-  all of that pager's pages go to the front, but SPEC.md and rule 2 say that urgent callouts always
-  precede routine notices, and `check` would fail the recording. So rule 2 wins: those pages wait for
-  every urgent one, and then lead the routine ones. To send one sooner, write it as `urgent`.
+None.
 
 ## Rules that must always hold
 Rules 7, 8 and 10 are about damage that can be seen. README.md and the other rules below give the limits.
@@ -39,9 +36,11 @@ Rules 7, 8 and 10 are about damage that can be seen. README.md and the other rul
 - Pages of one priority for different addresses may overtake each other, even urgent ones. Pages for one
   address and priority don't, even where that would save air.
 - `--first` puts one address's pages, with any function, ahead of the others of their priority, even if
-  that takes more air. The others are ordered from where those end. If it's given twice, the last counts.
-- `--first` takes only digits, and anything else is refused before the file is read. Digits that match no
-  page, even if they couldn't be an address, are refused after any mistake in the file.
+  that takes more air. The others are ordered from where those end.
+- `--first` takes only digits. Anything else is refused before the file is read, and so is a second `--first`,
+  even with the same address. Digits that match no page, even if they couldn't be an address, are refused
+  after any mistake in the file.
+- If `--baud` is given twice, the last counts.
 - Addresses 2007664 to 2007671 and 2045056 to 2045063 are refused, since their words could be taken
   for the idle word or the sync word.
 - `decode` shows other senders' pages for addresses 0 to 7, and `check` lists them as `other`. With

@@ -28,7 +28,8 @@ A page's airtime runs from its address to its last text word, with any sync word
 ### Choosing who goes first
 `plan` and `encode` take `--first ADDRESS`, a plain number with no function. That pager's pages go to
 the front, whatever their functions, and the rest are fitted in after them. This can take more air, so
-the figure for "without reordering" may be the smaller one. An address with no page in the file is refused.
+the figure for "without reordering" may be the smaller one. An address with no page in the file is refused,
+and so is a second `--first`.
 
     $ tmp/firepager plan examples/tuesday.txt --first 1200006
         START   AIRTIME  ADDRESS    BATCH  SLOT  PRIORITY  TEXT

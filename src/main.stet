@@ -260,8 +260,19 @@ fn run(command: Command) -> u8 {
   }
 }
 
+// cli.read keeps only the last, and its reject_repeats would refuse a second --baud too.
+fn is_first_repeated() -> Bool {
+  arguments = Env.args()
+  options_end = arguments.find_where(argument => argument == "--") else arguments.size
+  arguments[..options_end].count(argument => argument.cut('=').0 == "--first") > 1
+}
+
 fn main() -> u8 {
   command = cli.read<Command>("firepager") catch e { return cli.report(e) }
+  if is_first_repeated() {
+    return cli.report(cli.invalid("firepager", "--first: can only be given once"))
+  }
+
   run(command) catch e {
     match e {
       BadInput(bad) => io.report(bad_input_code, "firepager: {system.unquoted_line(bad.message)}")

@@ -928,7 +928,7 @@ test "a second --first doesn't cancel the first" with scenarios {
     expect run_command("encode --first 1200003 --first 1200000", input: callout + cancellation)
       == refusal(repeated_first_message)
     expect run_command("plan --first x --first 1200003", input: callout + cancellation)
-      == refusal("--first: has to be a plain number, with no function (see --help)")
+      == refusal(repeated_first_message)
   })
 }
 
@@ -949,6 +949,13 @@ test "however --first is repeated, it's refused before the file is read" (uses_o
         expect ran.stderr.starts_with("firepager: --first: ")
       }
     }
+  })
+}
+
+test "a file that's named --first isn't a repeat" with scenarios {
+  with_tool(() => {
+    scenarios.write_file("--first", two_pages)
+    expect run_command("plan --first 8 -- --first") == run_command("plan --first 8 pages")
   })
 }
 
