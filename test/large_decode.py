@@ -1,0 +1,39 @@
+#!/usr/bin/env python3
+"""Times the built program on long, contrived recordings."""
+import os
+import resource
+import subprocess
+
+MAX_CPU_SECONDS = 10  # Each takes under a second. Searching ahead from every batch takes minutes.
+
+SYNC = f"{0x7CD215D8:032b}"
+WORN_SYNC = f"{0x7CD215D8 ^ 3:032b}"  # This only counts where a sync word is due.
+IDLE = f"{0x7A89C197:032b}"
+
+
+def cpu_seconds():
+    usage = resource.getrusage(resource.RUSAGE_CHILDREN)
+    return usage.ru_utime + usage.ru_stime
+
+
+def run(arguments, recording):
+    """Returns the exit code and the lines that were printed."""
+    before = cpu_seconds()
+    done = subprocess.run([os.environ["PROGRAM"], *arguments], input=recording.encode(),
+                          stdout=subprocess.PIPE, timeout=60)
+    assert cpu_seconds() - before < MAX_CPU_SECONDS
+    return done.returncode, done.stdout.decode().splitlines()
+
+
+with open("pages", "w") as file:
+    file.write("urgent 1200000 Fire\n")
+
+# Every batch is out of step, and no readable sync word follows the first.
+out_of_step = SYNC + ((IDLE * 16)[1:] + "0" + WORN_SYNC) * 8_000
+code, lines = run(["decode"], out_of_step)
+assert code == 1 and sum("bad length" in line for line in lines) == 8_001
+assert lines[-2:] == ["0 pages heard, 0 ok, in 3626693.3 ms at 1200 baud.",
+                      "0 bits repaired, 136,000 words unreadable."]
+code, lines = run(["check", "pages"], out_of_step)
+assert code == 1
+assert lines[-1] == "FAIL: 0 of 1 arrived, 0 too early, 0 damaged, 1 missing, 0 unexpected."
