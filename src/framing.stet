@@ -1,4 +1,5 @@
 // Finds the batches in a stream of bits, and reads their words.
+import cost
 import ./batches
 import ./check_bits { distance }
 import ./recording { Bit }
@@ -38,6 +39,9 @@ pub data Span {
 
 pub fn split(bits: [Bit]) -> List<Span> {
   claim accounts_for(result, bits, bits.size)
+
+  // Whatever the bits are, the work grows only in step with their number.
+  claim cost.steps() <= 10_000 * (bits.size + 1)
 
   var spans = List<Span>(), at = 0
   while at < bits.size {

@@ -1,6 +1,7 @@
 #!/usr/bin/env python3
 """Times the built program on long, contrived recordings."""
 import os
+import random
 import resource
 import subprocess
 
@@ -9,6 +10,10 @@ MAX_CPU_SECONDS = 10  # Each takes under a second. Searching ahead from every ba
 SYNC = f"{0x7CD215D8:032b}"
 WORN_SYNC = f"{0x7CD215D8 ^ 3:032b}"  # This only counts where a sync word is due.
 IDLE = f"{0x7A89C197:032b}"
+ADDRESS = f"{0x493E0D1F:032b}"
+TEXT = f"{0xD177CEAE:032b}"
+DROPOUT = "0" * 32
+PREAMBLE = "10" * 16
 
 
 def cpu_seconds():
@@ -37,3 +42,31 @@ assert lines[-2:] == ["0 pages heard, 0 ok, in 3626693.3 ms at 1200 baud.",
 code, lines = run(["check", "pages"], out_of_step)
 assert code == 1
 assert lines[-1] == "FAIL: 0 of 1 arrived, 0 too early, 0 damaged, 1 missing, 0 unexpected."
+
+HOUR = 1200 * 3600
+
+
+def filled(piece, bits):
+    return piece * (bits // len(piece))
+
+
+def drawn_batch(draw):
+    """Any words behind either sync word, perhaps out of step, too short or too long."""
+    kinds = draw.sample([IDLE, ADDRESS, TEXT, DROPOUT, PREAMBLE, SYNC], draw.choice([1, 2, 3]))
+    words = "".join(draw.choices(kinds, k=draw.choice([16, 16, 16, 1, 17])))
+    shift = draw.choice([0, 1, draw.randrange(32)])
+    return draw.choice([SYNC, WORN_SYNC, WORN_SYNC]) + words[shift:] + "0" * shift
+
+
+# Half an hour of one pattern, and then half an hour of another.
+draw = random.Random(1)
+for _ in range(30):
+    halves = [SYNC + filled(drawn_batch(draw), HOUR // 2) for _ in range(2)]
+    code, lines = run(["decode"], "".join(halves))
+    assert code in (0, 1) and lines[-1].endswith(" unreadable.")
+
+# One very long text, with an address or without, and then a great many rows.
+for lead in [ADDRESS, DROPOUT]:
+    long_text = SYNC + lead + TEXT * 15 + filled(SYNC + TEXT * 16, HOUR)
+    code, lines = run(["decode"], long_text + filled(SYNC + (TEXT + DROPOUT) * 8, HOUR))
+    assert code == 1 and len(lines) > 100_000
