@@ -29,6 +29,7 @@ Rules 7, 8 and 10 are about damage that can be seen. README.md and the other rul
 15. When a recording stops exactly at a batch's end, that batch is never trusted unless its last readable
     word is idle.
 16. No comment hides a page or bits behind a line break.
+17. The time to decode grows only in step with a recording's length, whatever it holds.
 
 ## Other rules
 - The format is POCSAG with 7-bit text, and a "slot" is a POCSAG frame, which has room for two codewords.

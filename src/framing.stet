@@ -49,7 +49,7 @@ pub fn split(bits: [Bit]) -> List<Span> {
     invariant accounts_for(spans, bits, at) and is_between_batches(spans)
 
     // Past the start, `at` is the end of a batch, where the next sync word is due.
-    start = if at > 0 and resembles_sync(bits, at) { at } else { find_sync(bits, at) }
+    start = if at > 0 and resembles_sync(bits, at) { at } else { find_sync(bits, at, bits.size) }
     add_gap(edit spans, bits, at, start)
     if start == bits.size { break }
     at = add_batch(edit spans, bits, start)
@@ -235,19 +235,20 @@ fn resembles(bits: [Bit], at: Size, codeword: u32, flips: Int = 1) -> Bool {
   word_at(bits, at) is some(word) and distance(word, codeword) <= flips
 }
 
-// Where the next readable sync word begins, or else the end of the recording.
-fn find_sync(bits: [Bit], from: Size) -> Size {
-  require from <= bits.size
+// Where the next readable sync word begins, or `to` if none does before that.
+fn find_sync(bits: [Bit], from: Size, to: Size) -> Size {
+  require from <= to <= bits.size
 
-  claim from <= result and (result == bits.size or result + word_bits <= bits.size)
-  claim result == bits.size or resembles_sync(bits, result, flips: 1)
+  claim from <= result <= to and (result == to or result + word_bits <= bits.size)
+  claim result == to or resembles_sync(bits, result, flips: 1)
   claim has_no_sync(bits, from, result)
+  claim cost.steps() <= 40 * (result - from + 1)
 
-  for at in from..bits.size {
+  for at in from..to {
     if resembles_sync(bits, at, flips: 1) { return at }
   }
 
-  bits.size
+  to
 }
 
 // Check bits can't show that a bit was lost or gained, since a shifted codeword is often another
@@ -331,12 +332,14 @@ fn add_batch(edit spans: List<Span>, bits: [Bit], start: Size) -> Size {
 
   claim start < result <= bits.size and accounts_for(spans, bits, result)
   claim is_between_batches(spans)
+  claim cost.steps() <= 5000 * (result - start)
 
   follows_trusted = spans.last() is some(before) and is_trusted(before)
   may_have_slipped =
     not (ends_on_time(bits, start) and (follows_trusted or is_in_step(bits, start)))
-  limit = if may_have_slipped { find_sync(bits, start + word_bits) } else { bits.size }
-  count = min(limit - start, batch_bits) / word_bits
+  latest = min(start + batch_bits, bits.size)
+  end = if may_have_slipped { find_sync(bits, start + word_bits, latest) } else { latest }
+  count = (end - start) / word_bits
   for place in 0..count {
     invariant accounts_for(spans, bits, start + place * word_bits)
     invariant if place == 0 {
@@ -382,6 +385,7 @@ fn add_gap(edit spans: List<Span>, bits: [Bit], from: Size, to: Size) {
 
   claim accounts_for(spans, bits, to)
   claim if from == to { spans == old spans } else { spans[spans.size - 1].place is none }
+  claim cost.steps() <= 500 * (to - from)
 
   var start = from
   while start < to {
@@ -412,6 +416,8 @@ fn gap_span(bits: [Bit], start: Size, to: Size) -> Span {
     (result.end - start) % 32 == 0
       and is_like_preamble(bits, result.end, to) != (result.content == :preamble)
   }
+
+  claim cost.steps() <= 300 * (result.end - start)
 
   is_preamble = begins_like_preamble(bits, start, to)
   var end = min(start + word_bits, to)
