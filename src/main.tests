@@ -964,3 +964,12 @@ test "--baud can still be repeated, and the last one counts" with scenarios {
     expect run_command("plan pages --baud 2400 --baud 512") == run_command("plan pages --baud 512")
   })
 }
+
+const nul_message = "there's a NUL byte, so the file may be UTF-16, and should be saved as UTF-8"
+
+test "a UTF-16 file is refused for the true reason" with scenarios {
+  with_tool(() => {
+    input = "# Tuesday\r\nurgent 1200000 Fire\r\n".char_list().map(each => "{each}\u{0}").join("")
+    expect run_command(each("plan", "decode"), input: input) == refusal("line 1: {nul_message}")
+  })
+}
