@@ -973,3 +973,35 @@ test "a UTF-16 file is refused for the true reason" with scenarios {
     expect run_command(each("plan", "decode"), input: input) == refusal("line 1: {nul_message}")
   })
 }
+
+// Parts of a file, good or bad. The mark is the one that begins UTF-16.
+type Piece = page | bits | comment | lone_return | line_break | newline | nul | mark | byte(u8)
+
+fn bytes_of(piece: Piece) -> List<u8> {
+  match piece {
+    :page => copy "urgent 8 Fire\n".bytes
+    :bits => copy "0110\n".bytes
+    :comment => copy "# Tuesday".bytes
+    :lone_return => copy "#\rx\n".bytes
+    :line_break => copy "#\u{2028}\n".bytes
+    :newline => copy "\r\n".bytes
+    :nul => [0]
+    :mark => [0xFF, 0xFE]
+    :byte(byte) => [byte]
+  }
+}
+
+test "the first NUL is named, whatever else a file has" (before: List<Piece>, after: List<Piece>)
+    with scenarios {
+  head = before.flat_map(bytes_of).filter(byte => byte != 0)
+  message = "line {head.count(byte => byte == '\n') + 1}: {nul_message}"
+  with_tool(() => {
+    scenarios.write_file("odd", concat([head, [0], after.flat_map(bytes_of)]))
+    for command in ["plan", "encode --first 9", "decode"] {
+      expect run_command("{command} odd") == refusal(message)
+    }
+
+    expect run_command("check odd odd") == refusal("pages: {message}")
+    expect run_command("check pages odd") == refusal("recording: {message}")
+  })
+}
