@@ -49,9 +49,11 @@ Rules 7, 8 and 10 are about damage that can be seen. README.md and the other rul
 - A file with a bad line, or with no pages, sends nothing. The first bad line is named.
 - In a file of pages, # begins a comment only at the start of a line. A priority may be in any case,
   and the blanks around a text are dropped.
+- Either kind of file is refused if it has a NUL byte anywhere, even in a comment, since it may be UTF-16.
+  The first line with one is named, ahead of every other mistake in that file.
 - Lines end with LF or CR LF, and are counted by their LFs. In either kind of file, a comment is refused if
   it goes on past a lone CR, or holds U+2028, U+2029, U+0085, a vertical tab or a form feed, even at its end.
-  The first such line is named, ahead of any other mistake. A lone CR after a # in a page's text counts too.
+  The first such line is named, ahead of any mistake but a NUL. A lone CR after a # in a page's text counts too.
 - A transmission is 576 bits of preamble and then whole batches. It always ends with an idle word,
   even if that takes another batch.
 - Priority isn't sent, so `decode` can't show it. It reads every function's text as 7-bit characters.

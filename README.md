@@ -5,6 +5,7 @@ urgent ones first, in an order that wastes little air. It also decodes test reco
 flipped bits, reports each page's airtime, and says whether every page got through.
 
 Build it with `stet build -o tmp/firepager`. Each command reads standard input if its last file is left out.
+Save files as UTF-8 or ASCII, and not as UTF-16.
 
 ## Plan
 Write a page on each line, as in [examples/tuesday.txt](examples/tuesday.txt): `urgent` or `routine`,
@@ -202,8 +203,8 @@ hang outside the search for batches. Indexes and arithmetic that the compiler ca
 run time, and so is the rule that a recording's labels have no line break.
 
 ## What's only tested
-- Reading files, the line and the reason that a refusal gives, the command line, and reading a page's
-  priority, address and text from its line.
+- Reading files, refusing a NUL byte, the line and the reason that a refusal gives, the command line, and
+  reading a page's priority, address and text from its line.
 - All three tables, with their times and counts, the verdict's line, and that `plan` agrees with `encode`.
 - That `check` is quick. test/large_check.py times it on 100,000 pages for one pager.
 - That all of `decode` is quick. test/large_decode.py times it on contrived recordings of an hour or two.

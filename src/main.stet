@@ -51,10 +51,20 @@ type FileKind = of_pages | of_bits
 
 fn read(file: cli.FileOrDash?, kind: FileKind) -> List<u8> {
   saved = io.reader_or_stdin(file?.path()).read_all() catch e { fail BadInput { message: "{e}" } }
-
+  check_encoding(saved)
   contents = saved.strip_prefix("\u{FEFF}") else saved  // Some editors begin a file with this mark.
   check_comments(contents, kind)
   contents
+}
+
+// UTF-16 has a NUL in every ASCII character, which would make any other reason for refusing it
+// false.
+fn check_encoding(contents: [u8]) {
+  at = contents.find(0) else return
+  number = contents[..at].count(byte => byte == '\n') + 1
+  fail BadInput {
+    message: "line {number}: there's a NUL byte, so the file may be UTF-16, and should be saved as UTF-8",
+  }
 }
 
 table LineBreak       | text: Str  | title: Str {
