@@ -85,7 +85,8 @@ slips but keeps its length, as when it loses one bit and gains another, can have
 
 When a recording stops exactly at a batch's end, that batch ends on time just when its last readable word
 is an idle word. So good pages are `unconfirmed` if such a batch was cut from a longer transmission and
-doesn't end with an idle word, or if its only closing idle word is unreadable.
+doesn't end with an idle word, or if its only closing idle word is unreadable. A second or false sync word
+still makes such a batch `bad length`.
 
 ### Dropouts
 When the signal drops out, a recording has a stretch of only 0s or only 1s. So a word that's all 0s

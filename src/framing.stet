@@ -493,7 +493,6 @@ pub proof fn a_last_batch_needs_an_idle_word(bits: [Bit], spans: [Span], sync: S
   }
 
   if spans.find_last_where(span => span.content != :unreadable) is some(last) {
-    prove last > sync
     a_trusted_batch_goes_on(spans, bits, sync, last - sync)
     prove read_word(bits, start + 32 * (last - sync)) is some((:idle, _))
     prove spans[last].content == :idle

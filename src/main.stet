@@ -86,7 +86,6 @@ fn check_comments(contents: [u8], kind: FileKind) {
 
   var number = 0
   for line in contents.split('\n') {
-    invariant 0 <= number <= contents.parts('\n').size
     invariant _rest.remaining() == contents.parts('\n')[number..]
     invariant every done in contents.parts('\n')[..number] {
       kind == :of_pages and pages.has_page(done) or hides_nothing(done)
@@ -112,11 +111,6 @@ fn check_comments(contents: [u8], kind: FileKind) {
 
 fn is_plain(comment: [u8]) -> Bool {
   claim if result { has_no_break(comment) }
-
-  prove every byte in comment.trim_end() { comment.has(byte) }
-  prove every mark in ["\u{2028}", "\u{2029}", "\u{85}", "\u{B}", "\u{C}"] {
-    if comment.contains(mark) { comment.has(mark.bytes[0]) }
-  }
 
   comment.all(byte => byte is ' '..='~')
 }
@@ -270,7 +264,7 @@ fn run(command: Command) -> u8 {
   }
 }
 
-// cli.read keeps only the last, and its reject_repeats would refuse a second --baud too.
+// cli.read keeps a repeated option's last value, and its reject_repeats would cover --baud too.
 fn is_first_repeated() -> Bool {
   arguments = Env.args()
   options_end = arguments.find_where(argument => argument == "--") else arguments.size

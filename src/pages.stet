@@ -71,7 +71,7 @@ fn parse_page(line: [u8], number: Int) -> Page {
   }
 }
 
-// A # anywhere else is part of a page.
+// A # begins a comment only at the start of a line. Anywhere else it's part of a page.
 pub fn is_comment(line: [u8]) -> Bool { line.trim().starts_with("#") }
 
 // Skips blank lines and comments.
