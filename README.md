@@ -172,8 +172,6 @@ address aren't listed, and fail nothing by themselves. `decode` shows them.
 **Decoding any recording at all**
 - No bit is skipped: each counts as part of a batch, as preamble or as noise. A readable sync word never
   begins in preamble or noise, and only bits that nearly all alternate count as preamble.
-- The work of finding the batches and reading their words grows only in step with the recording's length.
-  That the rest of `decode` keeps pace is only tested.
 - An address's lowest three bits are the slot that it was heard in, counted from its batch's sync word.
 - Every address, piece of text, unreadable word, stretch of noise and `bad length` batch is listed, and
   nothing else is.
@@ -199,16 +197,17 @@ address aren't listed, and fail nothing by themselves. `decode` shows them.
 - Pages are paired by the two rounds in NOTES.md, and each row has the result that the table above gives.
 - The exit code is 0 just when every row is `arrived`, `repeat` or `other`.
 
-The proofs cover what goes into the tables, and not how it's printed. They don't rule out a crash, or a
-hang outside the search for batches. Indexes and arithmetic that the compiler can't prove safe are checked at
-run time, and so is the rule that a recording's labels have no line break.
+The proofs cover what goes into the tables, and not how it's printed. They don't rule out a crash or a
+hang. Indexes and arithmetic that the compiler can't prove safe are checked at run time, and so is the
+rule that a recording's labels have no line break.
 
 ## What's only tested
 - Reading files, refusing a NUL byte, the line and the reason that a refusal gives, the command line, and
   reading a page's priority, address and text from its line.
 - All three tables, with their times and counts, the verdict's line, and that `plan` agrees with `encode`.
 - That `check` is quick. test/large_check.py times it on 100,000 pages for one pager.
-- That all of `decode` is quick. test/large_decode.py times it on contrived recordings of an hour or two.
+- That the time to decode grows only in step with a recording's length. test/large_decode.py times it on
+  contrived recordings of an hour or two.
 - With up to 16 pages of each priority, the search is exact, so no allowed order has fewer idle words.
   Pages for `--first` don't count toward the 16. That's compared with trying every order of up to six,
   with and without `--first`. Longer lists may not get the best order.

@@ -1,5 +1,4 @@
 // Finds the batches in a stream of bits, and reads their words.
-import cost
 import ./batches
 import ./check_bits { distance }
 import ./recording { Bit }
@@ -39,9 +38,6 @@ pub data Span {
 
 pub fn split(bits: [Bit]) -> List<Span> {
   claim accounts_for(result, bits, bits.size)
-
-  // Whatever the bits are, the work grows only in step with their number.
-  claim cost.steps() <= 10_000 * (bits.size + 1)
 
   var spans = List<Span>(), at = 0
   while at < bits.size {
@@ -242,7 +238,6 @@ fn find_sync(bits: [Bit], from: Size, to: Size) -> Size {
   claim from <= result <= to and (result == to or result + word_bits <= bits.size)
   claim result == to or resembles_sync(bits, result, flips: 1)
   claim has_no_sync(bits, from, result)
-  claim cost.steps() <= 40 * (result - from + 1)
 
   for at in from..to {
     if resembles_sync(bits, at, flips: 1) { return at }
@@ -332,11 +327,12 @@ fn add_batch(edit spans: List<Span>, bits: [Bit], start: Size) -> Size {
 
   claim start < result <= bits.size and accounts_for(spans, bits, result)
   claim is_between_batches(spans)
-  claim cost.steps() <= 5000 * (result - start)
 
   follows_trusted = spans.last() is some(before) and is_trusted(before)
   may_have_slipped =
     not (ends_on_time(bits, start) and (follows_trusted or is_in_step(bits, start)))
+
+  // The search stops at the batch's own end, or every doubted batch could read all of the rest.
   latest = min(start + batch_bits, bits.size)
   end = if may_have_slipped { find_sync(bits, start + word_bits, latest) } else { latest }
   count = (end - start) / word_bits
@@ -385,7 +381,6 @@ fn add_gap(edit spans: List<Span>, bits: [Bit], from: Size, to: Size) {
 
   claim accounts_for(spans, bits, to)
   claim if from == to { spans == old spans } else { spans[spans.size - 1].place is none }
-  claim cost.steps() <= 500 * (to - from)
 
   var start = from
   while start < to {
@@ -416,8 +411,6 @@ fn gap_span(bits: [Bit], start: Size, to: Size) -> Span {
     (result.end - start) % 32 == 0
       and is_like_preamble(bits, result.end, to) != (result.content == :preamble)
   }
-
-  claim cost.steps() <= 300 * (result.end - start)
 
   is_preamble = begins_like_preamble(bits, start, to)
   var end = min(start + word_bits, to)

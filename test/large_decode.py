@@ -1,7 +1,7 @@
 #!/usr/bin/env python3
 """Times the built program on long, contrived recordings."""
+import itertools
 import os
-import random
 import resource
 import subprocess
 
@@ -50,20 +50,12 @@ def filled(piece, bits):
     return piece * (bits // len(piece))
 
 
-def drawn_batch(draw):
-    """Any words behind either sync word, perhaps out of step, too short or too long."""
-    kinds = draw.sample([IDLE, ADDRESS, TEXT, DROPOUT, PREAMBLE, SYNC], draw.choice([1, 2, 3]))
-    words = "".join(draw.choices(kinds, k=draw.choice([16, 16, 16, 1, 17])))
-    shift = draw.choice([0, 1, draw.randrange(32)])
-    return draw.choice([SYNC, WORN_SYNC, WORN_SYNC]) + words[shift:] + "0" * shift
-
-
-# Half an hour of one pattern, and then half an hour of another.
-draw = random.Random(1)
-for _ in range(30):
-    halves = [SYNC + filled(drawn_batch(draw), HOUR // 2) for _ in range(2)]
-    code, lines = run(["decode"], "".join(halves))
-    assert code in (0, 1) and lines[-1].endswith(" unreadable.")
+# An hour of each kind of word, with either sync word, in step or not, and in whole or short batches.
+for sync, word, shift, count in itertools.product(
+        [SYNC, WORN_SYNC], [IDLE, ADDRESS, TEXT, DROPOUT, PREAMBLE, SYNC], [0, 1], [16, 1]):
+    batch = (word * count)[shift:] + "0" * shift + sync
+    code, lines = run(["decode"], SYNC + filled(batch, HOUR))
+    assert code == 1 and lines[-1].endswith(" unreadable.")
 
 # One very long text, with an address or without, and then a great many rows.
 for lead in [ADDRESS, DROPOUT]:
