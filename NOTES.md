@@ -1,35 +1,29 @@
 # Notes
 
-## Open questions
-None.
-
 ## Rules that must always hold
-Rules 7, 8 and 10 are about damage that can be seen. README.md and the other rules below give the limits.
+Rules 6 to 8 are about damage that can be seen. README.md gives the limits.
 1. Every address is sent in its own slot, where its pager is listening, and is decoded by the slot
    that it was heard in, so a page isn't shown under a neighbor's address.
-2. Every urgent callout goes out before any routine notice, even with `--first`.
-3. Every page goes out exactly once, with its own text, unchanged, even with `--first`.
-4. A pager gets its pages of one priority in the order they were written, so "cancel" never
-   overtakes the callout that it cancels.
+2. Every urgent callout goes out before any routine notice, and a pager gets its pages of one priority
+   in the order they were written. So "cancel" never overtakes a callout of its own address and priority.
+3. Every page goes out exactly once, with its own text, unchanged.
+4. `plan` shows just what `encode` sends, given the same file and the same `--first`.
 5. Every word that `encode` can send is read rightly with any one bit flipped, and two flips are
    never mistaken for a good word.
-6. After an unreadable word, the text that follows is never put under the previous address.
-7. A page that may have lost its end is never shown as whole.
-8. A word lost to a dropout is never shown as an address or as text, and the text after it never
-   goes to the address before it.
-9. What `encode` sends, `decode` shows unchanged and `ok`, even with one flip in every word.
-10. `decode` leaves only preamble, sync words and idle words unlisted. Every unreadable word is listed,
-    and so is every batch of the wrong length, even if its sync word is unreadable.
-11. `check` never passes unless every written page has its own `ok` heard page, with the same address,
-    function and text, in an order that rules 2 and 4 allow.
-12. Every written page and every heard page is in exactly one row of `check`'s table, and text with no
+6. A word that's unreadable, or lost to a dropout, is never shown as an address or as text, and the text
+   after it never goes to the address before it.
+7. A page that may have lost its end is never shown as whole. So a batch that ends exactly where the
+   recording stops is `bad length` unless its last readable word is idle.
+8. `decode` leaves only preamble, sync words and idle words unlisted. Every unreadable word is listed,
+   and so is every batch of the wrong length, even if its sync word is unreadable.
+9. What `encode` makes of a file, `decode` shows unchanged and `ok`, and `check` passes against that
+   file, even with one flip in every word.
+10. `check` never passes unless every written page has its own `ok` heard page, with the same address,
+    function and text, in an order that rule 2 allows.
+11. Every written page and every heard page is in exactly one row of `check`'s table, and text with no
     address never counts toward any page.
-13. What `encode` makes of a file passes `check` against that file, even with one flip in every word.
-14. `plan` shows just what `encode` sends, given the same file and the same `--first`.
-15. When a recording stops exactly at a batch's end, that batch is never trusted unless its last readable
-    word is idle.
-16. No comment hides a page or bits behind a line break.
-17. The time to decode grows only in step with a recording's length, whatever it holds.
+12. No comment hides a page or bits behind a line break.
+13. The time to decode grows only in step with a recording's length, whatever it holds.
 
 ## Other rules
 - The format is POCSAG with 7-bit text, and a "slot" is a POCSAG frame, which has room for two codewords.
