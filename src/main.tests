@@ -142,10 +142,9 @@ test "decode gives no address to the text after an unreadable word" with scenari
 }
 
 test "a recording with no batch in it doesn't pass" with scenarios {
-  message = "firepager: the recording has no sync word, so no batch was found\n"
   with_tool(() => {
     expect run_command("decode", input: each("", "10", "0", "1").repeat(600))
-      == CommandResult { exit_code: 1, stderr: message }
+      == CommandResult { exit_code: 1, stderr: no_batch_message }
     expect run_command("decode pages")
       == refusal("line 1: a recording has only 0s, 1s and # comments")
   })
@@ -1003,5 +1002,100 @@ test "the first NUL is named, whatever else a file has" (before: List<Piece>, af
 
     expect run_command("check odd odd") == refusal("pages: {message}")
     expect run_command("check pages odd") == refusal("recording: {message}")
+  })
+}
+
+test "plan takes any case, blanks and line ends, and a # in a page's text" with scenarios {
+  file = "\u{FEFF}# Tuesday\r\nRoutine\t1200010   Drill at  7 \r\n\r\n"
+    + "URGENT 1200006/1 Fire at #4 Mill Rd\r\n  urgent 1200003/0"
+  expected = """
+        START   AIRTIME  ADDRESS    BATCH  SLOT  PRIORITY  TEXT
+     666.7 ms   26.7 ms  1200003/0      1     3  urgent
+     826.7 ms  240.0 ms  1200006/1      1     6  urgent    Fire at #4 Mill Rd
+    1066.7 ms  133.3 ms  1200010/3      2     2  routine   Drill at  7
+
+    3 pages in 2 batches, 1386.7 ms on the air at 1200 baud.
+    11 idle words spent waiting for slots (27 without reordering).
+
+    """
+  with_tool(() => {
+    scenarios.write_file("pages.txt", file)
+    expect run_command("plan pages.txt") == CommandResult { stdout: expected }
+  })
+}
+
+test "--first can take more air than no reordering at all" with scenarios {
+  file = "routine 1200002/3 Hose test\nroutine 1200006/3 Duty swap\nurgent 1200000/1 Barn fire\n"
+  expected = """
+        START   AIRTIME  ADDRESS    BATCH  SLOT  PRIORITY  TEXT
+    1187.5 ms  312.5 ms  1200000/1      1     0  urgent    Barn fire
+    1937.5 ms  375.0 ms  1200006/3      1     6  routine   Duty swap
+    2500.0 ms  312.5 ms  1200002/3      2     2  routine   Hose test
+
+    3 pages in 2 batches, 3250.0 ms on the air at 512 baud.
+    10 idle words spent waiting for slots (2 without reordering).
+
+    """
+  with_tool(() => {
+    expect run_command("plan --first 1200006 --baud 2400 --baud 512", input: file)
+      == CommandResult { stdout: expected }
+  })
+}
+
+test "encode ends a full batch with an idle one" with scenarios {
+  (sync, idle) = ("01111100110100100001010111011000", "01111010100010011100000110010111")
+  idle_slots = List.filled_by(8, slot => "{idle}  # slot {slot} idle\n".repeat(2))
+  expected = "10101010101010101010101010101010  # preamble\n".repeat(18)
+    + "{sync}  # sync, batch 1\n{idle_slots[..7].join("")}"
+    + "00000000000000000011101101001001  # slot 7 address 15/3\n"
+    + "11110001111101100000000111111010  # slot 7 text\n"
+    + "{sync}  # sync, batch 2\n{idle_slots.join("")}"
+  with_tool(() => {
+    expect run_command("encode", input: "urgent 15 Go\n") == CommandResult { stdout: expected }
+  })
+}
+
+test "decode shows another sender's controls and low addresses" with scenarios {
+  heard = """
+    preamble*3 AAAAAA2A preamble*14 7CD215D9 C93E0D1F B1969BCD E9A8B56F A6ED8386 ACA5F2EA 810006CA
+    idle*4 00001376 8537E926 FB8229D4 C00004DC idle 7A89C1B7
+    """
+  expected = """
+        START   AIRTIME  ADDRESS    REPAIRS  STATUS  TEXT
+    1187.5 ms  375.0 ms  1200000/1        2  ok      Fire␊Elm St
+    1812.5 ms  250.0 ms  5/2              0  ok      Plow 4
+
+    2 pages heard, 2 ok, in 2187.5 ms at 512 baud.
+    4 bits repaired, 0 words unreadable.
+
+    """
+  with_tool(() => {
+    expect run_command("decode --baud 512", input: recording_of(heard))
+      == CommandResult { stdout: expected }
+  })
+}
+
+const no_batch_message = "firepager: the recording has no sync word, so no batch was found\n"
+
+test "no batch is found in inverted bits" with scenarios {
+  heard = "55555555*18 832DEA27 B6C1F2E0 4E696432 167FFF21 85763E68*13"
+  with_tool(() => {
+    expect run_command("decode", input: recording_of(heard))
+      == CommandResult { exit_code: 1, stderr: no_batch_message }
+  })
+}
+
+test "a lone CR counts after a # in a page's text, ahead of an earlier mistake" with scenarios {
+  with_tool(() => {
+    expect run_command("plan", input: "soon 9 Go\nurgent 8 Fire #4\rurgent 9 Go\n")
+      == refusal("line 2: {lone_return_message}")
+  })
+}
+
+test "the first bad line is named" with scenarios {
+  input = "urgent 2007663 Fire\nurgent 2007664/0 Fire\nurgent 8/4 Fire\n"
+  with_tool(() => {
+    expect run_command("encode", input: input)
+      == refusal("line 2: that address is reserved for the sync or idle word")
   })
 }
