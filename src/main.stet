@@ -9,6 +9,7 @@ import ./pages { Page }
 import ./recording
 import ./report { Baud }
 import ./schedule
+import ./text_file
 import ./verdict
 import ./words { Address }
 
@@ -47,99 +48,24 @@ const lost_output_code: u8 = 3
 
 type BadInput { message: Text }
 
-type FileKind = of_pages | of_bits
+fn bad_line(number: Int, reason: Str) -> BadInput {
+  BadInput { message: "line {number}: {reason}" }
+}
 
-fn read(file: cli.FileOrDash?, kind: FileKind) -> List<u8> {
+fn read(file: cli.FileOrDash?, kind: text_file.Kind) -> List<u8> {
   saved = io.reader_or_stdin(file?.path()).read_all() catch e { fail BadInput { message: "{e}" } }
-  check_encoding(saved)
-  contents = saved.strip_prefix("\u{FEFF}") else saved  // Some editors begin a file with this mark.
-  check_comments(contents, kind)
-  contents
-}
-
-// UTF-16 has a NUL in every ASCII character, which would make any other reason for refusing it
-// false.
-fn check_encoding(contents: [u8]) {
-  at = contents.find(0) else return
-  number = contents[..at].count(byte => byte == '\n') + 1
-  fail BadInput {
-    message: "line {number}: there's a NUL byte, so the file may be UTF-16, and should be saved as UTF-8",
-  }
-}
-
-table LineBreak       | text: Str  | title: Str {
-  line_separator      | "\u{2028}" | "a line separator (U+2028)"
-  paragraph_separator | "\u{2029}" | "a paragraph separator (U+2029)"
-  next_line           | "\u{85}"   | "a next-line character (U+0085)"
-  vertical_tab        | "\u{B}"    | "a vertical tab"
-  form_feed           | "\u{C}"    | "a form feed"
-}
-
-// A comment runs up to an LF. After any other line break, an editor may show the rest as a line of
-// its own.
-fn check_comments(contents: [u8], kind: FileKind) {
-  claim if succeeds {
-    every line in contents.parts('\n') {
-      kind == :of_pages and pages.has_page(line) or hides_nothing(line)
-    }
-  }
-
-  var number = 0
-  for line in contents.split('\n') {
-    invariant _rest.remaining() == contents.parts('\n')[number..]
-    invariant every done in contents.parts('\n')[..number] {
-      kind == :of_pages and pages.has_page(done) or hides_nothing(done)
-    }
-
-    number += 1
-    comment = line.cut('#').1 else continue
-    if is_plain(comment) { continue }  // Most are, and this is quicker than the searches below.
-    if comment.trim_end().has('\r') {
-      fail BadInput {
-        message: "line {number}: a comment has to end with LF or CR LF, and not with CR alone",
-      }
-    }
-
-    if kind == :of_pages and not pages.is_comment(line) { continue }
-    if LineBreak.all.first_where(each => comment.contains(each.text)) is some(found) {
-      fail BadInput {
-        message: "line {number}: a comment can't hold {found.title}, which an editor may show as a new line",
-      }
-    }
-  }
-}
-
-fn is_plain(comment: [u8]) -> Bool {
-  claim if result { has_no_break(comment) }
-
-  comment.all(byte => byte is ' '..='~')
-}
-
-// No editor would show any of this line's comment as a line of its own.
-spec fn hides_nothing(line: [u8]) -> Bool {
-  comment = line.cut('#').1 else return true
-  has_no_break(comment)
-}
-
-spec fn has_no_break(comment: [u8]) -> Bool {
-  not comment.trim_end().has('\r')
-    and every mark in ["\u{2028}", "\u{2029}", "\u{85}", "\u{B}", "\u{C}"] {
-      not comment.contains(mark)
-    }
+  text_file.contents_of(saved, kind) catch e { fail bad_line(e.number, e.problem.message()) }
 }
 
 fn read_pages(file: cli.FileOrDash?) -> List<Page> {
   claim if succeeds {
     any read(_, _) returned contents {
-      result == pages.parse(contents)
-        and every line in contents.parts('\n') { pages.has_page(line) or hides_nothing(line) }
+      result == pages.parse(contents) and text_file.hides_nothing(contents, :of_pages)
     }
   }
 
   contents = read(file, :of_pages)
-  written = pages.parse(contents) catch e {
-    fail BadInput { message: "line {e.number}: {e.problem.message}" }
-  }
+  written = pages.parse(contents) catch e { fail bad_line(e.number, e.problem.message) }
 
   if written.is_empty() { fail BadInput { message: "there are no pages to send" } }
   written
@@ -191,14 +117,13 @@ fn print_lines(lines: [recording.Line]) {
 fn read_bits(file: cli.FileOrDash?) -> List<recording.Bit> {
   claim if succeeds {
     any read(_, _) returned contents {
-      result == recording.parse(contents)
-        and every line in contents.parts('\n') { hides_nothing(line) }
+      result == recording.parse(contents) and text_file.hides_nothing(contents, :of_bits)
     }
   }
 
   contents = read(file, :of_bits)
   recording.parse(contents) catch e {
-    fail BadInput { message: "line {e.line}: a recording has only 0s, 1s and # comments" }
+    fail bad_line(e.line, "a recording has only 0s, 1s and # comments")
   }
 }
 

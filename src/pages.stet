@@ -2,6 +2,7 @@
 //
 //     urgent 1234567/2 Chimney fire, 14 Mill Rd
 import ./characters
+import ./text_file { has_page }
 import ./words { Address, Function }
 
 pub type Priority = urgent | routine
@@ -71,9 +72,6 @@ fn parse_page(line: [u8], number: Int) -> Page {
   }
 }
 
-// A # begins a comment only at the start of a line. Anywhere else it's part of a page.
-pub fn is_comment(line: [u8]) -> Bool { line.trim().starts_with("#") }
-
 // Skips blank lines and comments.
 pub fn parse(file: [u8]) -> List<Page> {
   // There's a page for each of the other lines.
@@ -105,16 +103,14 @@ pub fn parse(file: [u8]) -> List<Page> {
     invariant every page in pages { is_on_its_line(page, file) }
 
     number += 1
-    line = untrimmed.trim()
-    if line.is_empty() or is_comment(untrimmed) { continue }
+    line = text_file.cut_comment(untrimmed, :of_pages).0.trim()
+    if line.is_empty() { continue }
     page = parse_page(line, number) catch problem { fail BadLine { number, problem } }
     pages.push(page)
   }
 
   pages
 }
-
-pub spec fn has_page(line: [u8]) -> Bool { line.trim().first() is some(first) and first != '#' }
 
 spec fn is_on_its_line(page: Page, file: [u8]) -> Bool {
   opaque

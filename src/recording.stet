@@ -1,5 +1,6 @@
 // A recording is a text file of 0s and 1s. White space means nothing, and # begins a comment.
 import ./batches { Layout, index_on_air }
+import ./text_file
 import ./words { Word, batch_words, word_bits }
 
 part proofs/recording
@@ -18,7 +19,8 @@ pub fn parse(file: [u8]) -> List<Bit> {
       == digits_of(bits) + _rest.remaining().flat_map(each => symbols_on(each))
 
     number += 1
-    if not add_bits(edit bits, line.cut('#').0) { fail NotABit { line: number } }
+    (digits, _) = text_file.cut_comment(line, :of_bits)
+    if not add_bits(edit bits, digits) { fail NotABit { line: number } }
   }
 
   bits
