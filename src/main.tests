@@ -97,11 +97,17 @@ test "decode shows what was written, at the times in the plan" (samples: Few) wi
   })
 }
 
-// Encodes the two pages, and flips the first bits of some of the recording's lines.
-fn damaged(flips: [(Size, Size)]) -> Text {
-  var lines = run_command("encode pages").stdout.lines().map(line => copy line.bytes)
-  for (line, count) in flips {
-    for column in 0..count { lines[line][column] ^= 1 }
+// A word has this many of its first bits flipped, or another word takes its place.
+type Damage = flips(Size) | becomes(u32)
+
+// Encodes the pages, and damages the words on some of the recording's lines.
+fn damaged(file: Str, changes: [(Size, Damage)]) -> Text {
+  var lines = run_command("encode", input: file).stdout.lines().map(line => copy line.bytes)
+  for (line, damage) in changes {
+    match damage {
+      :flips(count) => for column in 0..count { lines[line][column] ^= 1 }
+      :becomes(word) => lines[line] = word.to_radix(2, 32).into_bytes()
+    }
   }
 
   lines.map(line => line.utf8_lossy()).join("\n")
@@ -118,8 +124,8 @@ test "decode repairs single flips, and reports each page's airtime" with scenari
 
     """
   with_tool(() => {
-    expect run_command("decode --baud 3200", input: damaged([(18, 1), (33, 1), (37, 1)]))
-      == CommandResult { stdout: expected }
+    input = damaged(two_pages, [(18, :flips(1)), (33, :flips(1)), (37, :flips(1))])
+    expect run_command("decode --baud 3200", input: input) == CommandResult { stdout: expected }
   })
 }
 
@@ -136,7 +142,7 @@ test "decode gives no address to the text after an unreadable word" with scenari
 
     """
   with_tool(() => {
-    expect run_command("decode --baud 3200", input: damaged([(34, 2)]))
+    expect run_command("decode --baud 3200", input: damaged(two_pages, [(34, :flips(2))]))
       == CommandResult { exit_code: 1, stdout: expected }
   })
 }
@@ -153,13 +159,6 @@ test "a recording with no batch in it doesn't pass" with scenarios {
 const callout = "urgent 1200000/1 Engine 2 respond\n"
 const cancellation = "urgent 1200003/1 Cancel, stand down\n"
 
-// Encodes the pages, and puts other words on some of the recording's lines.
-fn overwritten(file: Str, changes: [(Size, u32)]) -> Text {
-  var lines = run_command("encode", input: file).stdout.lines().map(line => "{line}")
-  for (line, word) in changes { lines[line] = word.to_radix(2, 32) }
-  lines.join("\n")
-}
-
 test "a dropout over an address doesn't join two pages" with scenarios {
   expected = """
        START   AIRTIME  ADDRESS    REPAIRS  STATUS      TEXT
@@ -172,7 +171,7 @@ test "a dropout over an address doesn't join two pages" with scenarios {
 
     """
   with_tool(() => {
-    input = overwritten(callout + cancellation, [(26, 0xFFFF_FFFF)])
+    input = damaged(callout + cancellation, [(26, :becomes(0xFFFF_FFFF))])
     expect run_command("decode", input: input) == CommandResult { exit_code: 1, stdout: expected }
   })
 }
@@ -189,7 +188,7 @@ test "a dropout in a text doesn't begin a page" with scenarios {
 
     """
   with_tool(() => {
-    input = overwritten("urgent 1200006/1 Chimney fire, 14 Mill Rd", [(37, 0)])
+    input = damaged("urgent 1200006/1 Chimney fire, 14 Mill Rd", [(37, :becomes(0))])
     expect run_command("decode", input: input) == CommandResult { exit_code: 1, stdout: expected }
   })
 }
@@ -210,8 +209,11 @@ test "a dropout with a flipped bit isn't repaired" with scenarios {
     """
   with_tool(() => {
     // Line 20 keeps its own word, with one flip. Line 34 was the batch's only idle word.
-    input =
-      overwritten(callout + cancellation, [(20, 0xD177_CCAE), (23, 0x7FFF_FFFF), (34, 1 << 20)])
+    input = damaged(callout + cancellation, [
+      (20, :becomes(0xD177_CCAE)),
+      (23, :becomes(0x7FFF_FFFF)),
+      (34, :becomes(1 << 20)),
+    ])
     expect run_command("decode", input: input) == CommandResult { exit_code: 1, stdout: expected }
   })
 }
@@ -229,7 +231,7 @@ test "a dropout among idle words is listed, and spares the page" with scenarios 
 
     """
   with_tool(() => {
-    input = overwritten(callout, [(29, 0), (30, 0), (32, 0xFFFF_FFFF)])
+    input = damaged(callout, [(29, :becomes(0)), (30, :becomes(0)), (32, :becomes(0xFFFF_FFFF))])
     expect run_command("decode", input: input) == CommandResult { exit_code: 1, stdout: expected }
   })
 }
@@ -261,7 +263,8 @@ test "words that are mostly 0s or mostly 1s are still repaired" with scenarios {
     """
   with_tool(() => {
     // These are the words that were sent, each with one flip.
-    input = overwritten("urgent 8/0 ~~~~~~???", [(19, 0x0000_06EC), (20, 0xBF7E_F909)])
+    input =
+      damaged("urgent 8/0 ~~~~~~???", [(19, :becomes(0x0000_06EC)), (20, :becomes(0xBF7E_F909))])
     expect run_command("decode", input: input) == CommandResult { stdout: expected }
   })
 }
@@ -386,26 +389,24 @@ fn recording_of(short: Str) -> Text {
 }
 
 fn expect_verdict(file: Str, heard: Str, exit_code: u8, expected: Str, options: Str = "") {
-  scenarios.run(
-    main,
-    autostart: false,
-    files: [("pages", file), ("heard", recording_of(heard))],
-    () => {
-      expect run_command("check pages heard {options}")
-        == CommandResult { exit_code, stdout: expected }
-    },
-  )
+  with_tool(() => {
+    scenarios.write_file("pages", file)
+    scenarios.write_file("heard", recording_of(heard))
+    expect run_command("check pages heard {options}")
+      == CommandResult { exit_code, stdout: expected }
+  })
 }
 
+const tuesday = """
+  # Made-up callouts for a test of the pagers.
+  routine 1200010   Drill at 7 tonight
+  urgent  1200006/1 Chimney fire, 14 Mill Rd
+  routine 1200021   Hose test Saturday
+  urgent  1200000/1 Engine 2 respond
+  urgent  1200003/0
+  """
+
 test "hiss, a flip in every word and a dropout at the end fail nothing" with scenarios {
-  file = """
-    # Made-up callouts for a test of the pagers.
-    routine 1200010   Drill at 7 tonight
-    urgent  1200006/1 Chimney fire, 14 Mill Rd
-    routine 1200021   Hose test Saturday
-    urgent  1200000/1 Engine 2 respond
-    urgent  1200003/0
-    """
   heard = """
     7AF027BC 3E2434E3 BE6521CC preamble*18 7CD214D8 493E0D0F D176CEAE E5BBA035 6093022E B4F4F791
     F87F6AFE ED9804CD 493E23CC 7A89C1D7 FA89C197 7A89C195 7B89C197 413E0D1F E1172930 FDBBA377
@@ -425,18 +426,10 @@ test "hiss, a flip in every word and a dropout at the end fail nothing" with sce
     PASS: 5 of 5 arrived, 0 too early, 0 damaged, 0 missing, 0 unexpected.
 
     """
-  expect_verdict(file, heard, 0, expected)
+  expect_verdict(tuesday, heard, 0, expected)
 }
 
 test "check tells damaged pages from missing ones" with scenarios {
-  file = """
-    # Made-up callouts for a test of the pagers.
-    routine 1200010   Drill at 7 tonight
-    urgent  1200006/1 Chimney fire, 14 Mill Rd
-    routine 1200021   Hose test Saturday
-    urgent  1200000/1 Engine 2 respond
-    urgent  1200003/0
-    """
   heard = """
     preamble*18 sync 493E0D1F D177CEAE E5BBA0B5 E093022E A4F4F791 B87F6AFE EC9804CD 493E03CC
     idle*4 493E0D1F E1172931 ED8BA377 F3C13361 sync B969EA18 99A054A7 98B02AD9 B32CDB18 9B049191
@@ -455,7 +448,7 @@ test "check tells damaged pages from missing ones" with scenarios {
     FAIL: 2 of 5 arrived, 0 too early, 2 damaged, 1 missing, 0 unexpected.
 
     """
-  expect_verdict(file, heard, 1, expected)
+  expect_verdict(tuesday, heard, 1, expected)
 }
 
 test "text with no address counts for no page, and one tone counts for just one" with scenarios {
@@ -958,7 +951,7 @@ test "a file that's named --first isn't a repeat" with scenarios {
   })
 }
 
-test "--baud can still be repeated, and the last one counts" with scenarios {
+test "if --baud is repeated, the last one counts" with scenarios {
   with_tool(() => {
     expect run_command("plan pages --baud 2400 --baud 512") == run_command("plan pages --baud 512")
   })
