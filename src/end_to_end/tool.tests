@@ -2,6 +2,10 @@
 // more than one file of them uses.
 import server/scenarios { CommandResult }
 import ../main
+import ../pages { Page }
+import ../samples { Sample }
+
+pub type Few = List<Sample> where 1 <= it.size <= 8
 
 pub const two_pages = "routine 8 Drill\nurgent 1234567/1 Barn fire\n"
 pub const callout = "urgent 1200000/1 Engine 2 respond\n"
@@ -38,3 +42,10 @@ pub fn recording_of(short: Str) -> Text {
     })
     .join("")
 }
+
+pub fn file_of(written: [Page]) -> Text {
+  written.map(page => "{page.priority} {page.address}/{page.function} {page.text}\n").join("")
+}
+
+// The rows of a table, without its heading or its summary.
+pub fn rows_of(printed: Str) -> List<Str> { copy printed.cut_text("\n\n").0.lines()[1..] }

@@ -1,76 +1,20 @@
-// These tests run the real main on a simulated machine.
+// How `--first` puts one pager ahead, and when it's refused.
 import server/scenarios { CommandResult, run_command }
-import ./samples { Sample, pages_of }
-import ./end_to_end/tool {
-  callout, cancellation, lone_return_message, recording_of, refusal, two_pages, with_tool,
+import ../samples { pages_of }
+import ./tool {
+  Few, callout, cancellation, file_of, lone_return_message, recording_of, refusal, rows_of,
+  two_pages, with_tool,
 }
 
-type Few = List<Sample> where 1 <= it.size <= 8
+const repeated_first_message = "--first: can only be given once (see --help)"
 
-test "encode prints a labeled word on each line" with scenarios {
-  with_tool(() => {
-    printed = run_command("encode pages").stdout
-    lines = printed.lines()
-    expect lines.size == 18 + 3 * 17
-    expect lines[17] == "10101010101010101010101010101010  # preamble"
-    expect lines[18] == "01111100110100100001010111011000  # sync, batch 1"
-    expect lines[19] == "01111010100010011100000110010111  # slot 0 idle"
-    expect lines[33].starts_with("010010110101101000001")
-    expect lines[33].ends_with("# slot 7 address 1234567/1")
-    expect lines[34].ends_with("# slot 7 text")
-    expect lines[35].ends_with("# sync, batch 2")
-    expect lines[53].ends_with("# slot 0 address 8/3")
-  })
-}
+type Repeats = List<(u8, Bool)> where 2 <= it.size <= 5
 
-test "plan shows the order, the airtime and what reordering saved" with scenarios {
-  // At 3200 baud a word takes 10 ms. The first page has five words, and a sync word among them.
-  expected = """
-       START  AIRTIME  ADDRESS    BATCH  SLOT  PRIORITY  TEXT
-    330.0 ms  60.0 ms  1234567/1      1     7  urgent    Barn fire
-    400.0 ms  10.0 ms  10/3           2     2  routine
-    530.0 ms  30.0 ms  8/3            3     0  routine   Drill
-
-    3 pages in 3 batches, 690.0 ms on the air at 3200 baud.
-    26 idle words spent waiting for slots (28 without reordering).
-
-    """
-  with_tool(() => {
-    expect run_command("plan --baud 3200", input: "{two_pages}routine 10")
-      == CommandResult { stdout: expected }
-  })
-}
-
-test "the speed is 1200 baud unless another is given" with scenarios {
-  with_tool(() => {
-    expect run_command("plan pages").stdout.contains("1840.0 ms on the air at 1200 baud")
-    expect run_command("plan pages --baud 0").exit_code == 2
-  })
-}
-
-// The rows of a table, without its heading or its summary.
-fn rows_of(printed: Str) -> List<Str> { copy printed.cut_text("\n\n").0.lines()[1..] }
-
-fn file_of(written: [Page]) -> Text {
-  written.map(page => "{page.priority} {page.address}/{page.function} {page.text}\n").join("")
-}
-
-test "decode shows what was written, at the times in the plan" (samples: Few) with scenarios {
-  written = pages_of(samples)
-  file = file_of(written)
-  sent = schedule.order(written.map(page => Page { ..page, text: page.text.trim() }))
-  with_tool(() => {
-    planned = run_command("plan", input: file)
-    decoded = run_command("decode", input: run_command("encode", input: file).stdout)
-    expect planned.exit_code == 0 and decoded.exit_code == 0
-    (planned_rows, decoded_rows) = (rows_of(planned.stdout), rows_of(decoded.stdout))
-    expect planned_rows.size == sent.size and decoded_rows.size == sent.size
-    for index, page in sent {
-      times = planned_rows[index].words().list()[..4].join(" ")
-      (columns, text) = decoded_rows[index].cut_text("ok")
-      expect columns.words().list().join(" ") == "{times} {page.address}/{page.function} 0"
-      expect text?.trim() == page.text
-    }
+// Each row's start, airtime, address and text, without the other columns that precede the text.
+fn shared_columns(printed: Str, others: Size) -> List<Text> {
+  rows_of(printed).map(row => {
+    cells = row.words().list()
+    "{cells[..5].join(" ")} {cells[5 + others..].join(" ")}"
   })
 }
 
@@ -92,6 +36,24 @@ test "--first puts a pager ahead, even if that takes longer" with scenarios {
     """
   with_tool(() => {
     expect run_command("plan --first 1200006", input: file) == CommandResult { stdout: expected }
+  })
+}
+
+test "--first can take more air than no reordering at all" with scenarios {
+  file = "routine 1200002/3 Hose test\nroutine 1200006/3 Duty swap\nurgent 1200000/1 Barn fire\n"
+  expected = """
+        START   AIRTIME  ADDRESS    BATCH  SLOT  PRIORITY  TEXT
+    1187.5 ms  312.5 ms  1200000/1      1     0  urgent    Barn fire
+    1937.5 ms  375.0 ms  1200006/3      1     6  routine   Duty swap
+    2500.0 ms  312.5 ms  1200002/3      2     2  routine   Hose test
+
+    3 pages in 2 batches, 3250.0 ms on the air at 512 baud.
+    10 idle words spent waiting for slots (2 without reordering).
+
+    """
+  with_tool(() => {
+    expect run_command("plan --first 1200006 --baud 2400 --baud 512", input: file)
+      == CommandResult { stdout: expected }
   })
 }
 
@@ -166,11 +128,21 @@ test "--first doesn't put a routine page ahead of an urgent one" with scenarios 
   })
 }
 
-test "--first takes only a plain number" with scenarios {
-  value = each("1234567/1", "8/", "+8", "-8", "8.0", "0x8", "1_234_567", "8,9", "chief", "")
+test "with --first, what's sent is as planned, and passes check" (samples: Few, choice: u8)
+    with scenarios {
+  written = pages_of(samples)
+  option = "--first {written[Int(choice) % written.size].address}"
   with_tool(() => {
-    expect run_command("{each("plan", "encode")} pages --first={value}")
-      == refusal("--first: has to be a plain number, with no function (see --help)")
+    scenarios.write_file("pages", file_of(written))
+    planned = run_command("plan pages {option}").stdout
+    sent = run_command("encode pages {option}").stdout
+    heard = run_command("decode", input: sent).stdout
+    expect rows_of(planned).size == written.size
+    expect shared_columns(planned, others: 3) == shared_columns(heard, others: 2)
+    expect run_command("check pages", input: sent).exit_code == 0
+
+    // The figure for "without reordering" is the last thing in parentheses.
+    expect planned.cut_last('(').1 == run_command("plan pages").stdout.cut_last('(').1
   })
 }
 
@@ -178,6 +150,14 @@ test "--first reads leading zeros as a file does" with scenarios {
   input = "urgent 8 Fire\nurgent 014 Go\n"
   with_tool(() => {
     expect rows_of(run_command("plan --first 0014", input: input).stdout)[0].ends_with("Go")
+  })
+}
+
+test "--first takes only a plain number" with scenarios {
+  value = each("1234567/1", "8/", "+8", "-8", "8.0", "0x8", "1_234_567", "8,9", "chief", "")
+  with_tool(() => {
+    expect run_command("{each("plan", "encode")} pages --first={value}")
+      == refusal("--first: has to be a plain number, with no function (see --help)")
   })
 }
 
@@ -213,34 +193,6 @@ test "only plan and encode take --first, and the help shows it" with scenarios {
   })
 }
 
-test "with --first, what's sent is as planned, and passes check" (samples: Few, choice: u8)
-    with scenarios {
-  written = pages_of(samples)
-  option = "--first {written[Int(choice) % written.size].address}"
-  with_tool(() => {
-    scenarios.write_file("pages", file_of(written))
-    planned = run_command("plan pages {option}").stdout
-    sent = run_command("encode pages {option}").stdout
-    heard = run_command("decode", input: sent).stdout
-    expect rows_of(planned).size == written.size
-    expect shared_columns(planned, others: 3) == shared_columns(heard, others: 2)
-    expect run_command("check pages", input: sent).exit_code == 0
-
-    // The figure for "without reordering" is the last thing in parentheses.
-    expect planned.cut_last('(').1 == run_command("plan pages").stdout.cut_last('(').1
-  })
-}
-
-// Each row's start, airtime, address and text, without the other columns that precede the text.
-fn shared_columns(printed: Str, others: Size) -> List<Text> {
-  rows_of(printed).map(row => {
-    cells = row.words().list()
-    "{cells[..5].join(" ")} {cells[5 + others..].join(" ")}"
-  })
-}
-
-const repeated_first_message = "--first: can only be given once (see --help)"
-
 test "a second --first doesn't cancel the first" with scenarios {
   with_tool(() => {
     expect run_command("encode --first 1200003 --first 1200000", input: callout + cancellation)
@@ -249,8 +201,6 @@ test "a second --first doesn't cancel the first" with scenarios {
       == refusal(repeated_first_message)
   })
 }
-
-type Repeats = List<(u8, Bool)> where 2 <= it.size <= 5
 
 test "however --first is repeated, it's refused before the file is read" (uses_of_it: Repeats)
     with scenarios {
@@ -274,42 +224,5 @@ test "a file that's named --first isn't a repeat" with scenarios {
   with_tool(() => {
     scenarios.write_file("--first", two_pages)
     expect run_command("plan --first 8 -- --first") == run_command("plan --first 8 pages")
-  })
-}
-
-test "if --baud is repeated, the last one counts" with scenarios {
-  with_tool(() => {
-    expect run_command("plan pages --baud 2400 --baud 512") == run_command("plan pages --baud 512")
-  })
-}
-
-test "--first can take more air than no reordering at all" with scenarios {
-  file = "routine 1200002/3 Hose test\nroutine 1200006/3 Duty swap\nurgent 1200000/1 Barn fire\n"
-  expected = """
-        START   AIRTIME  ADDRESS    BATCH  SLOT  PRIORITY  TEXT
-    1187.5 ms  312.5 ms  1200000/1      1     0  urgent    Barn fire
-    1937.5 ms  375.0 ms  1200006/3      1     6  routine   Duty swap
-    2500.0 ms  312.5 ms  1200002/3      2     2  routine   Hose test
-
-    3 pages in 2 batches, 3250.0 ms on the air at 512 baud.
-    10 idle words spent waiting for slots (2 without reordering).
-
-    """
-  with_tool(() => {
-    expect run_command("plan --first 1200006 --baud 2400 --baud 512", input: file)
-      == CommandResult { stdout: expected }
-  })
-}
-
-test "encode ends a full batch with an idle one" with scenarios {
-  (sync, idle) = ("01111100110100100001010111011000", "01111010100010011100000110010111")
-  idle_slots = List.filled_by(8, slot => "{idle}  # slot {slot} idle\n".repeat(2))
-  expected = "10101010101010101010101010101010  # preamble\n".repeat(18)
-    + "{sync}  # sync, batch 1\n{idle_slots[..7].join("")}"
-    + "00000000000000000011101101001001  # slot 7 address 15/3\n"
-    + "11110001111101100000000111111010  # slot 7 text\n"
-    + "{sync}  # sync, batch 2\n{idle_slots.join("")}"
-  with_tool(() => {
-    expect run_command("encode", input: "urgent 15 Go\n") == CommandResult { stdout: expected }
   })
 }
