@@ -45,7 +45,8 @@ pub fn split(bits: [Bit]) -> List<Span> {
     invariant accounts_for(spans, bits, at) and is_between_batches(spans)
 
     // Past the start, `at` is the end of a batch, where the next sync word is due.
-    start = if at > 0 and resembles_sync(bits, at) { at } else { find_sync(bits, at, bits.size) }
+    has_due_sync = at > 0 and resembles_sync(bits, at, flips: sync_tolerance)
+    start = if has_due_sync { at } else { find_sync(bits, at, bits.size) }
     add_gap(edit spans, bits, at, start)
     if start == bits.size { break }
     at = add_batch(edit spans, bits, start)
@@ -223,11 +224,11 @@ fn read_word(bits: [Bit], at: Size) -> (Word, Bool)? {
   words.read(try word_at(bits, at))
 }
 
-fn resembles_sync(bits: [Bit], at: Size, flips: Int = sync_tolerance) -> Bool {
+fn resembles_sync(bits: [Bit], at: Size, flips: Int) -> Bool {
   resembles(bits, at, sync_codeword, flips)
 }
 
-fn resembles(bits: [Bit], at: Size, codeword: u32, flips: Int = 1) -> Bool {
+fn resembles(bits: [Bit], at: Size, codeword: u32, flips: Int) -> Bool {
   word_at(bits, at) is some(word) and distance(word, codeword) <= flips
 }
 
@@ -256,7 +257,7 @@ fn ends_on_time(bits: [Bit], start: Size) -> Bool {
     if resembles_sync(bits, at, flips: 1) { return false }
   }
 
-  if resembles_sync(bits, end) { return true }
+  if resembles_sync(bits, end, flips: sync_tolerance) { return true }
 
   // A recorder that takes a fixed number of bits stops here even after a slip.
   if end == bits.size { return last_readable_word(bits, start) == :idle }
@@ -285,7 +286,7 @@ fn is_in_step(bits: [Bit], start: Size) -> Bool {
 
 fn has_idle_word(bits: [Bit], start: Size) -> Bool {
   for place in 1..=batch_words {
-    if resembles(bits, start + place * word_bits, idle_codeword) { return true }
+    if resembles(bits, start + place * word_bits, idle_codeword, flips: 1) { return true }
   }
 
   false
@@ -311,7 +312,9 @@ fn follows_preamble(bits: [Bit], start: Size) -> Bool {
 // The codeword begins partway through one of the words of the batch at `start`.
 fn has_stray(bits: [Bit], start: Size, codeword: u32) -> Bool {
   for offset in 0..batch_bits {
-    if offset % word_bits != 0 and resembles(bits, start + offset, codeword) { return true }
+    if offset % word_bits != 0 and resembles(bits, start + offset, codeword, flips: 1) {
+      return true
+    }
   }
 
   false
@@ -322,7 +325,9 @@ fn add_batch(edit spans: List<Span>, bits: [Bit], start: Size) -> Size {
   require start + word_bits <= bits.size
   proved require accounts_for(spans, bits, start)
   proved require resembles_sync(bits, start, flips: 1)
-    or start > 0 and is_between_batches(spans) and resembles_sync(bits, start)
+    or start > 0
+      and is_between_batches(spans)
+      and resembles_sync(bits, start, flips: sync_tolerance)
   proved require is_between_batches(spans) or spans[spans.size - 1].place is none
 
   claim start < result <= bits.size and accounts_for(spans, bits, result)
@@ -377,7 +382,7 @@ fn add_gap(edit spans: List<Span>, bits: [Bit], from: Size, to: Size) {
   require from <= to <= bits.size
   proved require accounts_for(spans, bits, from) and is_between_batches(spans)
   proved require has_no_sync(bits, from, to)
-  proved require if 0 < from < to { not resembles_sync(bits, from) }
+  proved require if 0 < from < to { not resembles_sync(bits, from, flips: sync_tolerance) }
 
   claim accounts_for(spans, bits, to)
   claim if from == to { spans == old spans } else { spans[spans.size - 1].place is none }
@@ -449,7 +454,7 @@ fn is_alternating(bits: [Bit], from: Size, to: Size) -> Bool {
 
 // So the word that leads a batch is never read as text, or as an address, which would have no slot.
 pub proof fn no_other_word_is_taken_for_a_sync_word(bits: [Bit], at: Size) {
-  require resembles_sync(bits, at)
+  require resembles_sync(bits, at, flips: sync_tolerance)
 
   claim read_word(bits, at) is none | some((:sync, _))
 
