@@ -8,11 +8,11 @@ import ./words { Address, Function }
 pub table Status | text: Str {
   ok             | "ok"
   cut_off        | "cut off"      // The text is this address's, but there may have been more.
-  unconfirmed    | "unconfirmed"  // Bits may have slipped, so the address or the text may be wrong.
+  unconfirmed    | "unconfirmed"  // It touches a doubted batch, so any of it may be wrong.
   no_address     | "no address"
   unreadable     | "unreadable"
   no_sync        | "no sync"
-  bad_length     | "bad length"  // This is a batch. It may have lost a whole page.
+  bad_length     | "bad length"  // This is a doubted batch. It may have lost a whole page.
 }
 
 // A page or a loss, from bit `start` up to `end`.
@@ -68,10 +68,10 @@ pub fn in_recording(spans: [Span]) -> List<Finding> {
 
   messages = receiver.gather(spans).map(message => of_message(message, spans))
   spec heard = messages
-  var found = messages + spans.filter_map(of_loss) + slipped_batches(spans)
+  var found = messages + spans.filter_map(of_loss) + doubted_batches(spans)
   found.sort_by(finding => finding.start)
   prove if framing.is_in_order(spans) and framing.is_undamaged(spans) { found == heard } by {
-    prove spans.filter_map(of_loss).size == 0 and slipped_batches(spans).size == 0
+    prove spans.filter_map(of_loss).size == 0 and doubted_batches(spans).size == 0
 
     // The messages were in order already, so the sort leaves them alone.
     prove every index in 1..heard.size { heard[index - 1].start < heard[index].start }
@@ -85,7 +85,7 @@ spec fn is_loss(span: Span, status: Status) -> Bool {
   match status {
     :unreadable => span.content == :unreadable
     :no_sync => span.content == :noise
-    :bad_length => span.place == 0 and span.may_have_slipped
+    :bad_length => span.place == 0 and span.is_doubted
     :ok | :cut_off | :unconfirmed | :no_address => false
   }
 }
@@ -111,19 +111,16 @@ spec fn ends_with_last_word(finding: Finding, message: Message, spans: [Span]) -
   }
 }
 
-// A page is ok just when its end was heard, and no word up to that one may have slipped.
+// A page is ok just when its end was heard, and no word up to that one is doubted.
 spec fn deserves(status: Status, message: Message, spans: [Span]) -> Bool {
   if message.recipient is none { return status == :no_address }
-  has_slipped = any index in message.first..min(message.end, spans.size) {
-    spans[index].may_have_slipped
-  }
+  has_doubt = any index in message.first..min(message.end, spans.size) { spans[index].is_doubted }
 
-  has_sure_end =
-    message.is_whole and spans.get(message.end) is some(next) and not next.may_have_slipped
+  has_sure_end = message.is_whole and spans.get(message.end) is some(next) and not next.is_doubted
   match status {
-    :ok => not has_slipped and has_sure_end
-    :cut_off => not has_slipped and not message.is_whole
-    :unconfirmed => has_slipped or message.is_whole and not has_sure_end
+    :ok => not has_doubt and has_sure_end
+    :cut_off => not has_doubt and not message.is_whole
+    :unconfirmed => has_doubt or message.is_whole and not has_sure_end
     :no_address | :unreadable | :no_sync | :bad_length => false
   }
 }
@@ -155,7 +152,7 @@ fn status_of(message: Message, spans: [Span]) -> Status {
 
   // The word that ends a page counts too, since text may have gone missing just ahead of it.
   end = if message.is_whole { message.end + 1 } else { message.end }
-  if spans[message.first..end].any(span => span.may_have_slipped) { return :unconfirmed }
+  if spans[message.first..end].any(span => span.is_doubted) { return :unconfirmed }
   if message.is_whole { :ok } else { :cut_off }
 }
 
@@ -169,7 +166,7 @@ fn of_loss(span: Span) -> Finding? {
   Finding { start: span.start, end: span.end, status }
 }
 
-fn slipped_batches(spans: [Span]) -> List<Finding> {
+fn doubted_batches(spans: [Span]) -> List<Finding> {
   claim every span in spans {
     if is_loss(span, :bad_length) {
       any finding in result { finding.start == span.start }
@@ -184,7 +181,7 @@ fn slipped_batches(spans: [Span]) -> List<Finding> {
 
   var found = List<Finding>()
   for index, sync in spans {
-    if sync.place != 0 or not sync.may_have_slipped { continue }
+    if sync.place != 0 or not sync.is_doubted { continue }
     rest = spans[index + 1..].first_items(words.batch_words)
     length = rest.find_where(span => span.place is none | some(0)) else rest.size
     found.push(Finding { start: sync.start, end: spans[index + length].end, status: :bad_length })
@@ -246,7 +243,7 @@ pub proof fn an_ok_page_is_whole(bits: [Bit], spans: [Span], page: Finding, firs
     prove receiver.is_faithful(message, spans) and message.first == first
     prove message.is_whole and message.end < spans.size
     prove every index in first..message.end + 1 {
-      spans[index].place is not none and not spans[index].may_have_slipped
+      spans[index].place is not none and not spans[index].is_doubted
     }
 
     prove every index in first..message.end + 1 { framing.is_in_timely_batch(spans[index], bits) }

@@ -1,4 +1,5 @@
-// Finds the batches in a stream of bits, and reads their words.
+// Finds the batches in a stream of bits, and reads their words. Each batch is either trusted or
+// doubted. It's doubted if bits may have been lost or gained, or its sync word may be false.
 import ./batches
 import ./check_bits { distance }
 import ./recording { Bit }
@@ -33,7 +34,7 @@ pub data Span {
   content: Content,
   place: Place? = none,  // This is none between batches.
   is_repaired: Bool = false,
-  may_have_slipped: Bool = false,  // Its batch didn't end on time, or may be out of step.
+  is_doubted: Bool = false,  // Every word of a doubted batch has this.
 }
 
 pub fn split(bits: [Bit]) -> List<Span> {
@@ -76,8 +77,7 @@ spec fn may_follow(earlier: Span, later: Span, bits: [Bit]) -> Bool {
   earlier.end == later.start and match (earlier.place, later.place) {
     (none, none) => earlier.content != later.content and (earlier.end - earlier.start) % 32 == 0
     (none, some(place)) => place == 0 and resembles_sync(bits, later.start, flips: 1)
-    (some(place), some(next)) => next == place + 1
-        and later.may_have_slipped == earlier.may_have_slipped
+    (some(place), some(next)) => next == place + 1 and later.is_doubted == earlier.is_doubted
       or next == 0 and ends_batch(earlier)
     (some(_), none) => ends_batch(earlier) and not resembles_sync(bits, later.start, flips: 4)
   }
@@ -90,10 +90,10 @@ spec fn is_doubted_rightly(span: Span, follows_trusted: Bool, bits: [Bit]) -> Bo
       == (is_on_time(bits, span.start) and (follows_trusted or is_in_step(bits, span.start)))
 }
 
-fn is_trusted(span: Span) -> Bool { span.place is not none and not span.may_have_slipped }
+fn is_trusted(span: Span) -> Bool { span.place is not none and not span.is_doubted }
 
 spec fn ends_batch(span: Span) -> Bool {
-  span.place is some(place) and (place == 16 or span.may_have_slipped)
+  span.place is some(place) and (place == 16 or span.is_doubted)
 }
 
 spec fn is_between_batches(spans: [Span]) -> Bool {
@@ -107,7 +107,7 @@ spec fn is_true_to(span: Span, bits: [Bit]) -> Bool {
     and batch >= 0
     and resembles_sync(bits, batch, flips: 4)
     and (place == 0 or not resembles_sync(bits, span.start, flips: 1))
-    and (span.may_have_slipped or is_on_time(bits, batch))
+    and (span.is_doubted or is_on_time(bits, batch))
     and is_read_rightly(span, place, bits)
 }
 
@@ -115,7 +115,7 @@ spec fn is_true_to(span: Span, bits: [Bit]) -> Bool {
 // and none is if it's noise.
 spec fn is_gap(span: Span, bits: [Bit]) -> Bool {
   span.content is :preamble | :noise
-    and not (span.is_repaired or span.may_have_slipped)
+    and not (span.is_repaired or span.is_doubted)
     and has_no_sync(bits, span.start, span.end)
     and every at in span.start..span.end {
       if (at - span.start) % 32 == 0 {
@@ -334,12 +334,11 @@ fn add_batch(edit spans: List<Span>, bits: [Bit], start: Size) -> Size {
   claim is_between_batches(spans)
 
   follows_trusted = spans.last() is some(before) and is_trusted(before)
-  may_have_slipped =
-    not (ends_on_time(bits, start) and (follows_trusted or is_in_step(bits, start)))
+  is_doubted = not (ends_on_time(bits, start) and (follows_trusted or is_in_step(bits, start)))
 
   // The search stops at the batch's own end, or every doubted batch could read all of the rest.
   latest = min(start + batch_bits, bits.size)
-  end = if may_have_slipped { find_sync(bits, start + word_bits, latest) } else { latest }
+  end = if is_doubted { find_sync(bits, start + word_bits, latest) } else { latest }
   count = (end - start) / word_bits
   for place in 0..count {
     invariant accounts_for(spans, bits, start + place * word_bits)
@@ -349,21 +348,21 @@ fn add_batch(edit spans: List<Span>, bits: [Bit], start: Size) -> Size {
       spans.last() is some(last)
         and last.place is some(before)
         and before == place - 1
-        and last.may_have_slipped == may_have_slipped
+        and last.is_doubted == is_doubted
     }
 
-    spans.push(word_span(bits, start + place * word_bits, u8(place), may_have_slipped))
+    spans.push(word_span(bits, start + place * word_bits, u8(place), is_doubted))
   }
 
   start + count * word_bits
 }
 
-fn word_span(bits: [Bit], start: Size, place: Place, may_have_slipped: Bool) -> Span {
+fn word_span(bits: [Bit], start: Size, place: Place, is_doubted: Bool) -> Span {
   claim result.start == start and result.end == start + word_bits
-  claim result.place == place and result.may_have_slipped == may_have_slipped
+  claim result.place == place and result.is_doubted == is_doubted
   claim is_read_rightly(result, place, bits)
 
-  span = Span { start, end: start + word_bits, content: :unreadable, place, may_have_slipped }
+  span = Span { start, end: start + word_bits, content: :unreadable, place, is_doubted }
   (word, is_repaired) = read_word(bits, start) else return span
   content: Content = match word {
     :sync => :sync
@@ -464,11 +463,11 @@ pub proof fn no_other_word_is_taken_for_a_sync_word(bits: [Bit], at: Size) {
 }
 
 // If a recording stops just at a batch's end, only an idle word can show that the batch is still in
-// step. So it's never trusted unless that's the last of its words that could be read.
+// step. So it's doubted unless that's the last of its words that could be read.
 pub proof fn a_last_batch_needs_an_idle_word(bits: [Bit], spans: [Span], sync: Size) {
   require spans == split(bits), sync < spans.size
   require spans[sync].place == 0, spans[sync].start + 17 * 32 == bits.size
-  require not spans[sync].may_have_slipped
+  require not spans[sync].is_doubted
 
   claim any last in sync..spans.size {
     spans[last].content == :idle
@@ -511,7 +510,7 @@ pub spec fn is_in_order(spans: [Span]) -> Bool {
 
 pub spec fn is_undamaged(spans: [Span]) -> Bool {
   every span in spans {
-    not span.may_have_slipped and span.content is not :noise | :unreadable
+    not span.is_doubted and span.content is not :noise | :unreadable
   }
 }
 

@@ -7,13 +7,13 @@ type Shift = Int where 0 < it < 32
 // The first sync word is at bit 576, and the second at 1120.
 fn two_batches() -> List<Bit> { bits_of(pages.parse("urgent 15 Barn fire")) }
 
-// Shows a span as a letter, with a ! for a sync word whose batch may have slipped.
+// Shows a span as a letter, with a ! for a sync word whose batch is doubted.
 fn picture(bits: [Bit]) -> Text {
   letters = split(bits).map(span => match span.content {
     :preamble => "P"
     :noise => "~"
     :unreadable => "?"
-    :sync => if span.may_have_slipped { "!" } else { "S" }
+    :sync => if span.is_doubted { "!" } else { "S" }
     :idle => "."
     :address(_, _) => "A"
     :text(_) => "t"
@@ -131,8 +131,6 @@ test "wherever a recording begins, no false sync word is trusted" (
 
   missed = 577 + Int(cut) % (bits.size - 577)
   for span in split(bits[missed..]) {
-    if span.place is not none {
-      expect span.may_have_slipped or (missed + span.start) % 32 == 0
-    }
+    if span.place is not none { expect span.is_doubted or (missed + span.start) % 32 == 0 }
   }
 }

@@ -58,7 +58,7 @@ fn expect_only_own_text(sent: [Page], bits: [Bit]) {
     // What's read behind a false sync word was never sent. It has to be doubted, and can't be
     // right.
     if spans[message.first].start % 32 != 0 {
-      expect spans[message.first].may_have_slipped
+      expect spans[message.first].is_doubted
       continue
     }
 

@@ -4,14 +4,14 @@ part of framing
 
 proof fn a_trusted_batch_goes_on(spans: [Span], bits: [Bit], sync: Size, place: Size) {
   require accounts_for(spans, bits, bits.size), sync < spans.size, place <= 16
-  require spans[sync].place == 0, not spans[sync].may_have_slipped
+  require spans[sync].place == 0, not spans[sync].is_doubted
   decreases place
 
   claim sync + place < spans.size
     and spans[sync + place].start == spans[sync].start + 32 * place
     and spans[sync + place].place is some(found)
     and found == place
-    and not spans[sync + place].may_have_slipped
+    and not spans[sync + place].is_doubted
 
   if place > 0 { a_trusted_batch_goes_on(spans, bits, sync, place - 1) }
 }
@@ -185,7 +185,7 @@ proof fn the_preamble_is_one_span(spans: [Span], bits: [Bit]) {
   require has_clear_preamble(bits), bits.size > 576, resembles_sync(bits, 576, flips: 1)
   require accounts_for(spans, bits, bits.size)
 
-  claim spans.size > 1 and spans[0].content == :preamble and not spans[0].may_have_slipped
+  claim spans.size > 1 and spans[0].content == :preamble and not spans[0].is_doubted
   claim spans[1].start == 576 and spans[1].place == 0 and is_in_step(bits, 576)
 
   prove spans[0].place is none and is_gap(spans[0], bits)
@@ -208,7 +208,7 @@ proof fn each_word_has_a_span(spans: [Span], bits: [Bit], sent: [Word], batch: S
     and spans[index].start == 544 + 32 * index
     and spans[index].place is some(found)
     and found == place
-    and not spans[index].may_have_slipped
+    and not spans[index].is_doubted
 
   a_clear_batch_is_on_time(bits, sent, batch)
   prove is_heard_at(bits, 576 + 544 * batch, :sync)
@@ -229,7 +229,7 @@ proof fn each_word_is_read(spans: [Span], bits: [Bit], sent: [Word], batch: Size
   spec position = 16 * batch + place - 1
   claim index < spans.size
     and spans[index].end == 576 + 32 * index
-    and not spans[index].may_have_slipped
+    and not spans[index].is_doubted
     and spans[index].content is not :noise | :unreadable
     and if place == 0 {
       spans[index].content == :sync
@@ -253,7 +253,7 @@ proof fn clear_bits_are_read_whole(spans: [Span], bits: [Bit], sent: [Word]) {
   the_preamble_is_one_span(spans, bits)
   each_word_is_read(spans, bits, sent, sent.size / 16 - 1, 16)
   prove every index in 1..spans.size {
-    not spans[index].may_have_slipped
+    not spans[index].is_doubted
       and spans[index].content is not :noise | :unreadable
       and (index % 17 != 1 or spans[index].content == :sync)
   } by {
