@@ -1,4 +1,5 @@
 // What a recording turned out to hold: its pages, how far each can be trusted, and what was lost.
+import ./bitstream
 import ./characters
 import ./framing { Span }
 import ./receiver { Message }
@@ -202,7 +203,7 @@ pub proof fn no_page_crosses_a_loss(
   require spans == framing.split(bits), in_recording(spans).has(page), page.recipient is not none
   require first <= lost < spans.size, spans[first].start == page.start
   require spans[lost].content is :unreadable | :noise | :preamble
-    or framing.has_dropout_at(bits, spans[lost].start)
+    or bitstream.has_dropout_at(bits, spans[lost].start)
 
   claim spans[first].content is :address(address, function)
     and page.recipient == (address, function)

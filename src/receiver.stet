@@ -1,4 +1,5 @@
 // Gathers the words of a recording into messages, and decides whose text is whose.
+import ./bitstream
 import ./framing { Span }
 import ./recording { Bit }
 import ./words { Address, Function, Payload }
@@ -53,7 +54,7 @@ pub proof fn nothing_crosses_an_unreadable_word(spans: [Span], lost: Size) {
 // The same goes for a word that was lost to a dropout, in any recording.
 pub proof fn nothing_crosses_a_dropout(bits: [Bit], spans: [Span], lost: Size) {
   require spans == framing.split(bits)
-  require lost < spans.size, framing.has_dropout_at(bits, spans[lost].start)
+  require lost < spans.size, bitstream.has_dropout_at(bits, spans[lost].start)
 
   claim every message in gather(spans) {
     message.first > lost or message.end < lost or message.end == lost and not message.is_whole
