@@ -6,6 +6,7 @@ import ./bitstream {
   sync_tolerance, word_at,
 }
 import ./check_bits { distance }
+import ./gaps { Stretch, alternates }
 import ./recording { Bit }
 import ./words { Address, Function, Payload, Word, batch_words, word_bits }
 
@@ -110,36 +111,12 @@ spec fn is_true_to(span: Span, bits: [Bit]) -> Bool {
     and is_read_rightly(span, place, bits)
 }
 
-// No readable sync word begins in it. Each word's length of it is like preamble if it's preamble,
-// and none is if it's noise.
+// It's all preamble or all noise, and no readable sync word begins in it.
 spec fn is_gap(span: Span, bits: [Bit]) -> Bool {
   span.content is :preamble | :noise
     and not (span.is_repaired or span.is_doubted)
     and has_no_sync(bits, span.start, span.end)
-    and every at in span.start..span.end {
-      if (at - span.start) % 32 == 0 {
-        is_like_preamble(bits, at, span.end) == (span.content == :preamble)
-      }
-    }
-}
-
-// The word's length from `at` alternates. If less is left, it may be judged with the bits before
-// it.
-spec fn is_like_preamble(bits: [Bit], at: Int, to: Int) -> Bool {
-  end = min(at + 32, to)
-  alternates(bits, at, end) or end >= 32 and alternates(bits, end - 32, end)
-}
-
-spec fn alternates(bits: [Bit], from: Int, to: Int) -> Bool {
-  repeats_in(bits, from, to) * 8 <= to - from
-}
-
-// How many of these bits are the same as the one before.
-spec fn repeats_in(bits: [Bit], from: Int, to: Int) -> Int {
-  decreases to - from
-
-  if to <= from + 1 { return 0 }
-  repeats_in(bits, from, to - 1) + if bits.get(to - 1) == bits.get(to - 2) { 1 } else { 0 }
+    and gaps.is_uniform(bits, span.start, span.end, span.content == :preamble)
 }
 
 // The batch at `start` has no second sync word. Then another batch begins, or its last word is idle
@@ -236,7 +213,7 @@ fn follows_preamble(bits: [Bit], start: Size) -> Bool {
   if start < batch_bits { return false }
   for word in 0..1 + batch_words {
     end = start - word * word_bits
-    if not is_alternating(bits, end - word_bits, end) { return false }
+    if not gaps.is_alternating(bits, end - word_bits, end) { return false }
   }
 
   true
@@ -308,8 +285,7 @@ fn word_span(bits: [Bit], start: Size, place: Place, is_doubted: Bool) -> Span {
   Span { ..span, content, is_repaired }
 }
 
-// Sorts the bits between batches into preamble and noise. It judges a word's length at a time, so
-// that a long preamble can't hide a batch that lost its sync word.
+// Adds a span for each stretch of preamble or noise between two batches.
 fn add_gap(edit spans: List<Span>, bits: [Bit], from: Size, to: Size) {
   require from <= to <= bits.size
   proved require accounts_for(spans, bits, from) and is_between_batches(spans)
@@ -328,60 +304,13 @@ fn add_gap(edit spans: List<Span>, bits: [Bit], from: Size, to: Size) {
         and last.place is none
         and (start == to
           or (last.end - last.start) % 32 == 0
-            and (last.content == :preamble) != is_like_preamble(bits, start, to))
+            and (last.content == :preamble) != gaps.is_like_preamble(bits, start, to))
     }
 
-    span = gap_span(bits, start, to)
-    spans.push(span)
-    start = span.end
+    Stretch { end, is_preamble } = gaps.stretch_at(bits, start, to)
+    spans.push(Span { start, end, content: if is_preamble { :preamble } else { :noise } })
+    start = end
   }
-}
-
-// The preamble or the noise that begins at `start`.
-fn gap_span(bits: [Bit], start: Size, to: Size) -> Span {
-  require start < to <= bits.size
-  proved require has_no_sync(bits, start, to)
-
-  claim result.start == start and start < result.end <= to
-  claim result.place is none and is_gap(result, bits)
-  claim if result.end < to {
-    (result.end - start) % 32 == 0
-      and is_like_preamble(bits, result.end, to) != (result.content == :preamble)
-  }
-
-  is_preamble = begins_like_preamble(bits, start, to)
-  var end = min(start + word_bits, to)
-  while end < to and begins_like_preamble(bits, end, to) == is_preamble {
-    invariant start < end <= to and (end == to or (end - start) % 32 == 0)
-
-    end = min(end + word_bits, to)
-  }
-
-  Span { start, end, content: if is_preamble { :preamble } else { :noise } }
-}
-
-// A few bits on their own have no room for a flip, so they're also tried with the ones before them.
-fn begins_like_preamble(bits: [Bit], from: Size, to: Size) -> Bool {
-  require from < to <= bits.size
-
-  claim result == is_like_preamble(bits, from, to)
-
-  end = min(from + word_bits, to)
-  is_alternating(bits, from, end) or end >= word_bits and is_alternating(bits, end - word_bits, end)
-}
-
-// One bit in eight may repeat the one before, which allows two flips in a word's length.
-fn is_alternating(bits: [Bit], from: Size, to: Size) -> Bool {
-  require from < to <= bits.size
-
-  claim result == alternates(bits, from, to)
-
-  var repeats = 0
-  for at in from + 1..to {
-    if bits[at] == bits[at - 1] { repeats += 1 }
-  }
-
-  repeats * 8 <= to - from
 }
 
 // If a recording stops just at a batch's end, only an idle word can show that the batch is still in
