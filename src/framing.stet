@@ -1,19 +1,16 @@
-// Finds the batches in a stream of bits, and reads their words. Each batch is either trusted or
-// doubted. It's doubted if bits may have been lost or gained, or its sync word may be false.
+// Finds the batches in a stream of bits, and gives a span to each word and each gap.
 import ./batches
 import ./bitstream {
-  find_sync, has_dropout_at, has_no_sync, read_word, resembles, resembles_sync, sync_codeword,
-  sync_tolerance, word_at,
+  find_sync, has_dropout_at, has_no_sync, read_word, resembles_sync, sync_codeword, sync_tolerance,
+  word_at,
 }
 import ./check_bits { distance }
 import ./gaps { Stretch, alternates }
 import ./recording { Bit }
-import ./words { Address, Function, Payload, Word, batch_words, word_bits }
+import ./trust { is_in_step, is_on_time }
+import ./words { Address, Function, Payload, Word, batch_bits, batch_words, word_bits }
 
 part proofs/framing
-
-const batch_bits = (1 + batch_words) * word_bits
-const idle_codeword = Word.idle.codeword()
 
 pub type Content =
   | preamble
@@ -56,178 +53,32 @@ pub fn split(bits: [Bit]) -> List<Span> {
   spans
 }
 
-// No bit before `end` is skipped, and each span is what it's said to be.
-pub spec fn accounts_for(spans: [Span], bits: [Bit], end: Int) -> Bool {
-  if spans.size == 0 { return end == 0 }
-  spans[0].start == 0
-    and (spans[0].place is none or resembles_sync(bits, 0, flips: 1))
-    and is_doubted_rightly(spans[0], false, bits)
-    and spans[spans.size - 1].end == end
-    and every index in 1..spans.size { may_follow(spans[index - 1], spans[index], bits) }
-    and every index in 1..spans.size {
-      is_doubted_rightly(spans[index], is_trusted(spans[index - 1]), bits)
+// Adds a span for each stretch of preamble or noise between two batches.
+fn add_gap(edit spans: List<Span>, bits: [Bit], from: Size, to: Size) {
+  require from <= to <= bits.size
+  proved require accounts_for(spans, bits, from) and is_between_batches(spans)
+  proved require has_no_sync(bits, from, to)
+  proved require if 0 < from < to { not resembles_sync(bits, from, flips: sync_tolerance) }
+
+  claim accounts_for(spans, bits, to)
+  claim if from == to { spans == old spans } else { spans[spans.size - 1].place is none }
+
+  var start = from
+  while start < to {
+    invariant if start == from {
+      spans == old spans
+    } else {
+      spans.last() is some(last)
+        and last.place is none
+        and (start == to
+          or (last.end - last.start) % 32 == 0
+            and (last.content == :preamble) != gaps.is_like_preamble(bits, start, to))
     }
-    and every span in spans {
-      span.start < span.end <= bits.size and is_true_to(span, bits)
-    }
-}
 
-// A batch's words are counted from its sync word, and go on until it ends.
-spec fn may_follow(earlier: Span, later: Span, bits: [Bit]) -> Bool {
-  earlier.end == later.start and match (earlier.place, later.place) {
-    (none, none) => earlier.content != later.content and (earlier.end - earlier.start) % 32 == 0
-    (none, some(place)) => place == 0 and resembles_sync(bits, later.start, flips: 1)
-    (some(place), some(next)) => next == place + 1 and later.is_doubted == earlier.is_doubted
-      or next == 0 and ends_batch(earlier)
-    (some(_), none) => ends_batch(earlier) and not resembles_sync(bits, later.start, flips: 4)
+    Stretch { end, is_preamble } = gaps.stretch_at(bits, start, to)
+    spans.push(Span { start, end, content: if is_preamble { :preamble } else { :noise } })
+    start = end
   }
-}
-
-// A batch is trusted just when it ends on time, and it's in step or follows one that's trusted.
-spec fn is_doubted_rightly(span: Span, follows_trusted: Bool, bits: [Bit]) -> Bool {
-  span.place != 0
-    or is_trusted(span)
-      == (is_on_time(bits, span.start) and (follows_trusted or is_in_step(bits, span.start)))
-}
-
-fn is_trusted(span: Span) -> Bool { span.place is not none and not span.is_doubted }
-
-spec fn ends_batch(span: Span) -> Bool {
-  span.place is some(place) and (place == 16 or span.is_doubted)
-}
-
-spec fn is_between_batches(spans: [Span]) -> Bool {
-  spans.size == 0 or ends_batch(spans[spans.size - 1])
-}
-
-spec fn is_true_to(span: Span, bits: [Bit]) -> Bool {
-  place = span.place else return is_gap(span, bits)
-  batch = span.start - 32 * place
-  span.end == span.start + 32
-    and batch >= 0
-    and resembles_sync(bits, batch, flips: 4)
-    and (place == 0 or not resembles_sync(bits, span.start, flips: 1))
-    and (span.is_doubted or is_on_time(bits, batch))
-    and is_read_rightly(span, place, bits)
-}
-
-// It's all preamble or all noise, and no readable sync word begins in it.
-spec fn is_gap(span: Span, bits: [Bit]) -> Bool {
-  span.content is :preamble | :noise
-    and not (span.is_repaired or span.is_doubted)
-    and has_no_sync(bits, span.start, span.end)
-    and gaps.is_uniform(bits, span.start, span.end, span.content == :preamble)
-}
-
-// The batch at `start` has no second sync word. Then another batch begins, or its last word is idle
-// and no readable word follows, or the recording ends there and its last readable word is idle.
-spec fn is_on_time(bits: [Bit], start: Size) -> Bool {
-  end = start + 17 * 32
-  if end > bits.size { return false }
-  has_stopped = read_word(bits, end - 32) is some((:idle, _)) and read_word(bits, end) is none
-  has_run_out = end == bits.size and any last in 1..17 {
-    read_word(bits, start + 32 * last) is some((:idle, _))
-      and every later in last + 1..17 { read_word(bits, start + 32 * later) is none }
-  }
-
-  (resembles_sync(bits, end, flips: 4) or has_stopped or has_run_out)
-    and every place in 1..17 { not resembles_sync(bits, start + 32 * place, flips: 1) }
-}
-
-pub spec fn is_in_timely_batch(span: Span, bits: [Bit]) -> Bool {
-  span.place is some(place)
-    and span.start >= 32 * place
-    and is_on_time(bits, span.start - 32 * place)
-}
-
-spec fn is_read_rightly(span: Span, place: Int, bits: [Bit]) -> Bool {
-  if has_dropout_at(bits, span.start) {
-    return span.content == :unreadable and not span.is_repaired
-  }
-
-  (word, is_repaired) = read_word(bits, span.start) else return span.content == :unreadable
-  span.is_repaired == is_repaired and match word {
-    :sync => span.content == :sync
-    :idle => span.content == :idle
-    :address(prefix, sent) => span.content is :address(address, function)
-      and function == sent
-      and address / 8 == prefix
-      and place - 2 * (address % 8) is 1 | 2  // These are the two places in its slot.
-    :text(payload) => span.content == :text(payload)
-  }
-}
-
-// Check bits can't show that a bit was lost or gained, since a shifted codeword is often another
-// codeword. And a whole lost word moves addresses into other slots. Only the batch's length tells.
-fn ends_on_time(bits: [Bit], start: Size) -> Bool {
-  claim result == is_on_time(bits, start)
-
-  end = start + batch_bits
-  for at in start + word_bits..end by word_bits {
-    if resembles_sync(bits, at, flips: 1) { return false }
-  }
-
-  if resembles_sync(bits, end, flips: sync_tolerance) { return true }
-
-  // A recorder that takes a fixed number of bits stops here even after a slip.
-  if end == bits.size { return last_readable_word(bits, start) == :idle }
-
-  // Otherwise the transmitter has to have stopped here, just after an idle word.
-  read_word(bits, end - word_bits) is some((:idle, _)) and read_word(bits, end) is none
-}
-
-// The sync word of the batch at `start` doesn't count.
-fn last_readable_word(bits: [Bit], start: Size) -> Word? {
-  for place in reverse 1..1 + batch_words {
-    if read_word(bits, start + place * word_bits) is some((word, _)) { return word }
-  }
-
-  none
-}
-
-// Parts of two words can spell a sync word. The batch that seems to follow it is out of step, so
-// the real sync and idle words lie across its own. A real batch can seem to have those too, but
-// then a preamble or an idle word vouches for it.
-fn is_in_step(bits: [Bit], start: Size) -> Bool {
-  has_idle_word(bits, start)
-    or follows_preamble(bits, start)
-    or not (has_stray(bits, start, sync_codeword) or has_stray(bits, start, idle_codeword))
-}
-
-fn has_idle_word(bits: [Bit], start: Size) -> Bool {
-  for place in 1..=batch_words {
-    if resembles(bits, start + place * word_bits, idle_codeword, flips: 1) { return true }
-  }
-
-  false
-}
-
-// Text can alternate too, but not for the length of a batch.
-fn follows_preamble(bits: [Bit], start: Size) -> Bool {
-  require start <= bits.size
-
-  claim result
-    == (start >= 544
-      and every word in 0..17 { alternates(bits, start - 32 * word - 32, start - 32 * word) })
-
-  if start < batch_bits { return false }
-  for word in 0..1 + batch_words {
-    end = start - word * word_bits
-    if not gaps.is_alternating(bits, end - word_bits, end) { return false }
-  }
-
-  true
-}
-
-// The codeword begins partway through one of the words of the batch at `start`.
-fn has_stray(bits: [Bit], start: Size, codeword: u32) -> Bool {
-  for offset in 0..batch_bits {
-    if offset % word_bits != 0 and resembles(bits, start + offset, codeword, flips: 1) {
-      return true
-    }
-  }
-
-  false
 }
 
 // Reads the batch whose sync word is at `start`, and returns where its last word ends.
@@ -244,7 +95,7 @@ fn add_batch(edit spans: List<Span>, bits: [Bit], start: Size) -> Size {
   claim is_between_batches(spans)
 
   follows_trusted = spans.last() is some(before) and is_trusted(before)
-  is_doubted = not (ends_on_time(bits, start) and (follows_trusted or is_in_step(bits, start)))
+  is_doubted = trust.is_doubted(bits, start, follows_trusted)
 
   // The search stops at the batch's own end, or every doubted batch could read all of the rest.
   latest = min(start + batch_bits, bits.size)
@@ -285,31 +136,89 @@ fn word_span(bits: [Bit], start: Size, place: Place, is_doubted: Bool) -> Span {
   Span { ..span, content, is_repaired }
 }
 
-// Adds a span for each stretch of preamble or noise between two batches.
-fn add_gap(edit spans: List<Span>, bits: [Bit], from: Size, to: Size) {
-  require from <= to <= bits.size
-  proved require accounts_for(spans, bits, from) and is_between_batches(spans)
-  proved require has_no_sync(bits, from, to)
-  proved require if 0 < from < to { not resembles_sync(bits, from, flips: sync_tolerance) }
+fn is_trusted(span: Span) -> Bool { span.place is not none and not span.is_doubted }
 
-  claim accounts_for(spans, bits, to)
-  claim if from == to { spans == old spans } else { spans[spans.size - 1].place is none }
-
-  var start = from
-  while start < to {
-    invariant if start == from {
-      spans == old spans
-    } else {
-      spans.last() is some(last)
-        and last.place is none
-        and (start == to
-          or (last.end - last.start) % 32 == 0
-            and (last.content == :preamble) != gaps.is_like_preamble(bits, start, to))
+// No bit before `end` is skipped, and each span is what it's said to be.
+pub spec fn accounts_for(spans: [Span], bits: [Bit], end: Int) -> Bool {
+  if spans.size == 0 { return end == 0 }
+  spans[0].start == 0
+    and (spans[0].place is none or resembles_sync(bits, 0, flips: 1))
+    and is_doubted_rightly(spans[0], false, bits)
+    and spans[spans.size - 1].end == end
+    and every index in 1..spans.size { may_follow(spans[index - 1], spans[index], bits) }
+    and every index in 1..spans.size {
+      is_doubted_rightly(spans[index], is_trusted(spans[index - 1]), bits)
     }
+    and every span in spans {
+      span.start < span.end <= bits.size and is_true_to(span, bits)
+    }
+}
 
-    Stretch { end, is_preamble } = gaps.stretch_at(bits, start, to)
-    spans.push(Span { start, end, content: if is_preamble { :preamble } else { :noise } })
-    start = end
+// A batch's words are counted from its sync word, and go on until it ends.
+spec fn may_follow(earlier: Span, later: Span, bits: [Bit]) -> Bool {
+  earlier.end == later.start and match (earlier.place, later.place) {
+    (none, none) => earlier.content != later.content and (earlier.end - earlier.start) % 32 == 0
+    (none, some(place)) => place == 0 and resembles_sync(bits, later.start, flips: 1)
+    (some(place), some(next)) => next == place + 1 and later.is_doubted == earlier.is_doubted
+      or next == 0 and ends_batch(earlier)
+    (some(_), none) => ends_batch(earlier) and not resembles_sync(bits, later.start, flips: 4)
+  }
+}
+
+// A batch is trusted just when it ends on time, and it's in step or follows one that's trusted.
+spec fn is_doubted_rightly(span: Span, follows_trusted: Bool, bits: [Bit]) -> Bool {
+  span.place != 0
+    or is_trusted(span)
+      == (is_on_time(bits, span.start) and (follows_trusted or is_in_step(bits, span.start)))
+}
+
+spec fn ends_batch(span: Span) -> Bool {
+  span.place is some(place) and (place == 16 or span.is_doubted)
+}
+
+spec fn is_between_batches(spans: [Span]) -> Bool {
+  spans.size == 0 or ends_batch(spans[spans.size - 1])
+}
+
+spec fn is_true_to(span: Span, bits: [Bit]) -> Bool {
+  place = span.place else return is_gap(span, bits)
+  batch = span.start - 32 * place
+  span.end == span.start + 32
+    and batch >= 0
+    and resembles_sync(bits, batch, flips: 4)
+    and (place == 0 or not resembles_sync(bits, span.start, flips: 1))
+    and (span.is_doubted or is_on_time(bits, batch))
+    and is_read_rightly(span, place, bits)
+}
+
+// It's all preamble or all noise, and no readable sync word begins in it.
+spec fn is_gap(span: Span, bits: [Bit]) -> Bool {
+  span.content is :preamble | :noise
+    and not (span.is_repaired or span.is_doubted)
+    and has_no_sync(bits, span.start, span.end)
+    and gaps.is_uniform(bits, span.start, span.end, span.content == :preamble)
+}
+
+pub spec fn is_in_timely_batch(span: Span, bits: [Bit]) -> Bool {
+  span.place is some(place)
+    and span.start >= 32 * place
+    and is_on_time(bits, span.start - 32 * place)
+}
+
+spec fn is_read_rightly(span: Span, place: Int, bits: [Bit]) -> Bool {
+  if has_dropout_at(bits, span.start) {
+    return span.content == :unreadable and not span.is_repaired
+  }
+
+  (word, is_repaired) = read_word(bits, span.start) else return span.content == :unreadable
+  span.is_repaired == is_repaired and match word {
+    :sync => span.content == :sync
+    :idle => span.content == :idle
+    :address(prefix, sent) => span.content is :address(address, function)
+      and function == sent
+      and address / 8 == prefix
+      and place - 2 * (address % 8) is 1 | 2  // These are the two places in its slot.
+    :text(payload) => span.content == :text(payload)
   }
 }
 

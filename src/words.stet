@@ -3,6 +3,7 @@ import ./check_bits { Data }
 
 pub const word_bits = 32
 pub const batch_words = 16  // This doesn't count the sync word that leads each batch.
+pub const batch_bits = (1 + batch_words) * word_bits  // This does.
 
 // A transmission begins with 576 alternating bits, which wake the pagers.
 pub const preamble: u32 = 0xAAAA_AAAA
