@@ -35,8 +35,8 @@ test "an address gets its lowest bits from its slot" {
 
 test "one address word is for eight neighbors, by where it's heard" {
   position = each(0..16)
-  var sent = List.filled(32, Word.idle)
-  sent[position] = Word.of_address(1_200_000, 1)
+  var sent = List.filled(32, words.Word.idle)
+  sent[position] = words.Word.of_address(1_200_000, 1)
   expect split(bits_of_words(sent))[2 + position].content == :address(1_200_000 + position / 2, 1)
 }
 

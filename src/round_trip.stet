@@ -1,8 +1,9 @@
 // The trip from `encode` to `decode` and `check`. This module has only proofs.
 import ./batches { Layout, end_of_first }
 import ./characters
+import ./clear_signal { is_reading_of, is_recording_of, span_of }
 import ./findings { Finding }
-import ./framing { Span, span_of }
+import ./framing { Span }
 import ./pages { Page }
 import ./pairing
 import ./receiver { Message }
@@ -16,7 +17,7 @@ part proofs/round_trip, proofs/passing
 // With up to one flipped bit in every word, even the preamble's, just the pages that were sent are
 // found, in order. Each is ok, and has its own address, function and text.
 pub proof fn every_page_comes_through(sent: [Page], flips: [Int], bits: [Bit], found: [Finding]) {
-  require framing.is_recording_of(bits, batches.transmission(batches.lay_out(sent).words), flips)
+  require is_recording_of(bits, batches.transmission(batches.lay_out(sent).words), flips)
   require found == findings.in_recording(framing.split(bits))
 
   claim framing.split(bits).any(span => span.content == :sync)
@@ -26,7 +27,7 @@ pub proof fn every_page_comes_through(sent: [Page], flips: [Int], bits: [Bit], f
   spec layout = batches.lay_out(sent)
   spec spans = framing.split(bits)
   spec messages = receiver.gather(spans)
-  framing.a_transmission_is_read_whole(
+  clear_signal.a_transmission_is_read_whole(
     layout.words,
     batches.transmission(layout.words),
     flips,
@@ -51,7 +52,7 @@ pub proof fn what_is_encoded_passes(
   judged: [Row],
 ) {
   require pages.are_in_file_order(written), sent == schedule.order(written, first)
-  require framing.is_recording_of(bits, batches.transmission(batches.lay_out(sent).words), flips)
+  require is_recording_of(bits, batches.transmission(batches.lay_out(sent).words), flips)
   require found == findings.in_recording(framing.split(bits))
   require judged == verdict.rows(written, found)
 
@@ -67,7 +68,7 @@ pub proof fn an_encoded_file_is_a_recording(layout: Layout, file: [u8], flips: [
   require layout.words.size % 16 == 0, file == recording.file_of(recording.lines_of(layout))
   require flips.size == recording.lines_of(layout).size, every flip in flips { flip == -1 }
 
-  claim framing.is_recording_of(recording.parse(file), batches.transmission(layout.words), flips)
+  claim is_recording_of(recording.parse(file), batches.transmission(layout.words), flips)
 
   recording.a_written_file_reads_back(recording.lines_of(layout), file)
 }

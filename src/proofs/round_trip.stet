@@ -15,14 +15,14 @@ spec fn is_layout_of(layout: Layout, sent: [Page]) -> Bool {
 
 // Between the spans of two positions, there are only sync words and the positions between them.
 proof fn only_syncs_are_added(spans: [Span], sent: [Word], from: Int, to: Int, index: Int) {
-  require framing.is_reading_of(spans, sent), 0 <= from <= to <= sent.size
+  require is_reading_of(spans, sent), 0 <= from <= to <= sent.size
   require span_of(from) <= index < min(span_of(to), spans.size)
 
   spec position = index - 2 - (index - 1) / 17
   claim spans[index].content == :sync
     or from <= position < to
       and span_of(position) == index
-      and framing.holds(spans[index], sent[position], position)
+      and clear_signal.holds(spans[index], sent[position], position)
 }
 
 spec fn is_quiet(spans: [Span], from: Int, to: Int) -> Bool {
@@ -32,7 +32,7 @@ spec fn is_quiet(spans: [Span], from: Int, to: Int) -> Bool {
 }
 
 proof fn idle_words_are_quiet(spans: [Span], sent: [Word], from: Int, to: Int) {
-  require framing.is_reading_of(spans, sent), batches.is_idle(sent, from, to)
+  require is_reading_of(spans, sent), batches.is_idle(sent, from, to)
 
   claim is_quiet(spans, if from == 0 { 0 } else { span_of(from) }, span_of(to))
 
@@ -50,7 +50,7 @@ proof fn the_payloads_follow(
   payloads: [Payload],
   count: Int,
 ) {
-  require framing.is_reading_of(spans, sent), 0 <= count <= payloads.size
+  require is_reading_of(spans, sent), 0 <= count <= payloads.size
   require 0 <= start, start + 1 + payloads.size < sent.size, sent[start] is :address(_, _)
   require every index, payload in payloads { sent[start + 1 + index] == :text(payload) }
   decreases count
@@ -81,7 +81,7 @@ proof fn a_message_at_an_address_is_its_page(
   page: Page,
   message: Message,
 ) {
-  require framing.is_reading_of(spans, sent), batches.is_sent_at(sent, start, page)
+  require is_reading_of(spans, sent), batches.is_sent_at(sent, start, page)
   require end == start + 1 + (page.text.size * 7).ceil_div(20),
     end < sent.size,
     sent[end] is :idle | :address(_, _)
@@ -126,7 +126,7 @@ proof fn a_page_is_a_message(
   messages: [Message],
   index: Size,
 ) {
-  require is_layout_of(layout, sent), framing.is_reading_of(spans, layout.words)
+  require is_layout_of(layout, sent), is_reading_of(spans, layout.words)
   require messages == receiver.gather(spans), index < sent.size
   decreases index
 
@@ -146,7 +146,7 @@ proof fn a_page_is_a_message(
 }
 
 proof fn each_page_is_a_message(sent: [Page], layout: Layout, spans: [Span], messages: [Message]) {
-  require is_layout_of(layout, sent), framing.is_reading_of(spans, layout.words)
+  require is_layout_of(layout, sent), is_reading_of(spans, layout.words)
   require messages == receiver.gather(spans)
 
   claim messages.size == sent.size
