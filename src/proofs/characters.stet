@@ -2,7 +2,7 @@ part of characters
 
 proof fn a_character_comes_back(payloads: [Payload], text: [u8], index: Int) {
   require carries(payloads, text), every character in text { character < 128 }
-  require 0 <= index, index * 7 + 7 <= payloads.size * 20, payloads.size <= 1 << 48
+  require 0 <= index, index * 7 + 7 <= payloads.size * 20
 
   claim character_at(payloads, index * 7) == u32(text.get(index) else 0)
 

@@ -1,6 +1,10 @@
 // Why a transmission is read whole, with up to one flip in each word.
 part of clear_signal
 
+// No list in a running program is longer than this, so it rules out no recording. A lemma's lists
+// have no limit, and those that reach real code are proved much sooner when they're given this one.
+const max_list_size = 1 << 48
+
 spec fn with_flip(word: u32, flip: Int) -> u32 {
   claim every bit in 0..32 {
     has_bit32(result, bit) == (has_bit32(word, bit) != (flip == bit))
@@ -18,7 +22,7 @@ proof fn same_bits_are_equal(a: u32, b: u32) {
 }
 
 proof fn a_word_is_recorded(bits: [Bit], on_air: [u32], flips: [Int], index: Size) {
-  require is_recording_of(bits, on_air, flips), index < on_air.size, bits.size <= 1 << 48
+  require is_recording_of(bits, on_air, flips), index < on_air.size, bits.size <= max_list_size
 
   claim word_at(bits, 32 * index) == with_flip(on_air[index], flips[index])
 
@@ -34,14 +38,14 @@ proof fn a_word_is_recorded(bits: [Bit], on_air: [u32], flips: [Int], index: Siz
 
 spec fn is_heard_at(bits: [Bit], at: Int, word: Word) -> Bool {
   0 <= at
-    and at + 32 <= bits.size <= 1 << 48
+    and at + 32 <= bits.size <= max_list_size
     and read_word(bits, at) is some((heard, _))
     and heard == word
     and resembles_sync(bits, at, flips: 1) == (word == :sync)
 }
 
 proof fn a_word_is_heard(bits: [Bit], on_air: [u32], flips: [Int], index: Size, word: Word) {
-  require is_recording_of(bits, on_air, flips), index < on_air.size, bits.size <= 1 << 48
+  require is_recording_of(bits, on_air, flips), index < on_air.size, bits.size <= max_list_size
   require words.is_distinct(word), on_air[index] == word.codeword()
 
   claim is_heard_at(bits, 32 * index, word)
@@ -76,7 +80,7 @@ proof fn no_sync_straddles_the_preamble(first: u32, second: u32, shift: Int) {
 }
 
 proof fn a_word_straddles_two(bits: [Bit], at: Size, shift: Size, first: u32, second: u32) {
-  require 0 < shift < 32, at + 64 <= bits.size <= 1 << 48
+  require 0 < shift < 32, at + 64 <= bits.size <= max_list_size
   require word_at(bits, at) == first, word_at(bits, at + 32) == second
 
   claim word_at(bits, at + shift) == straddling(first, second, shift)
@@ -99,7 +103,9 @@ proof fn no_sync_begins_in_the_preamble(
   index: Size,
   shift: Size,
 ) {
-  require is_recording_of(bits, on_air, flips), begins_with_preamble(on_air), bits.size <= 1 << 48
+  require is_recording_of(bits, on_air, flips),
+    begins_with_preamble(on_air),
+    bits.size <= max_list_size
   require index < 18, shift < 32
 
   claim not resembles_sync(bits, 32 * index + shift, flips: 1)
@@ -120,13 +126,15 @@ proof fn a_preamble_word_alternates(bits: [Bit], on_air: [u32], flips: [Int], in
 }
 
 spec fn has_clear_preamble(bits: [Bit]) -> Bool {
-  bits.size <= 1 << 48 and has_no_sync(bits, 0, 576) and every at in 0..576 {
+  bits.size <= max_list_size and has_no_sync(bits, 0, 576) and every at in 0..576 {
     if at % 32 == 0 { alternates(bits, at, at + 32) }
   }
 }
 
 proof fn the_preamble_is_clear(bits: [Bit], on_air: [u32], flips: [Int]) {
-  require is_recording_of(bits, on_air, flips), begins_with_preamble(on_air), bits.size <= 1 << 48
+  require is_recording_of(bits, on_air, flips),
+    begins_with_preamble(on_air),
+    bits.size <= max_list_size
 
   claim has_clear_preamble(bits)
 
