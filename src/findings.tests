@@ -2,9 +2,8 @@ import ./batches
 import ./words
 import ./pages
 import ./recording { Bit }
-import ./samples { Dropout, Sample, bits_of, pages_of, with_dropouts }
+import ./samples { Dropout, Samples, bits_of, pages_of, with_dropouts }
 
-type Few = List<Sample> where it.size <= 8
 type Slip = Int where 1 <= it <= 100
 type PartOfAWord = Int where 0 < it < 32
 type Flip = Int where 0 <= it <= 32  // 32 leaves a word alone.
@@ -47,7 +46,7 @@ test "an unreadable sync word cuts a page off too" {
 }
 
 test "each page is listed as it was sent, with up to one flip in each word" (
-  samples: Few,
+  samples: Samples<0, 8>,
   flips: [Flip; 7],
 ) {
   sent = pages_of(samples)
@@ -74,7 +73,7 @@ test "each page is listed as it was sent, with up to one flip in each word" (
 }
 
 test "after bits are lost or repeated, a page that's ok is one that was sent" (
-  samples: Few,
+  samples: Samples<0, 8>,
   place: u16,
   count: Slip,
   is_lost: Bool,
@@ -92,7 +91,7 @@ test "after bits are lost or repeated, a page that's ok is one that was sent" (
 
 // With two flips, it's the check bits that make a word unreadable.
 test "a dropout has the same effect as any other unreadable word" (
-  samples: Few,
+  samples: Samples<0, 8>,
   dropouts: List<Dropout>,
 ) {
   once = bits_of(pages_of(samples))
@@ -132,7 +131,7 @@ test "a recording of a fixed length that gains a bit has no made-up page that's 
 }
 
 test "a slip ahead of an idle word is seen, even if the recording keeps its length" (
-  samples: Few,
+  samples: Samples<0, 8>,
   place: u16,
   count: PartOfAWord,
   filler: Bit?,
@@ -162,7 +161,7 @@ fn number_in(bits: [Bit]) -> u32 {
 }
 
 test "whatever slips in the batch that a recording stops with, no wrong page is trusted" (
-  samples: Few,
+  samples: Samples<0, 8>,
   batch: u8,
   place: u16,
   count: PartOfAWord,

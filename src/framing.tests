@@ -1,7 +1,6 @@
 import ./pages
-import ./samples { Sample, bits_of, bits_of_words, pages_of }
+import ./samples { Samples, bits_of, bits_of_words, pages_of }
 
-type Few = List<Sample> where it.size <= 8
 type Shift = Int where 0 < it < 32
 
 // The first sync word is at bit 576, and the second at 1120.
@@ -117,7 +116,7 @@ test "any bits at all are accounted for" (before: List<Bit>, cut: u16, after: Li
 }
 
 test "wherever a recording begins, no false sync word is trusted" (
-  samples: Few,
+  samples: Samples<0, 8>,
   word: u8,
   shift: Shift,
   cut: u16,

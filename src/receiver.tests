@@ -1,14 +1,16 @@
 import ./characters
 import ./pages { Page }
 import ./recording { Bit }
-import ./samples { Dropout, Sample, bits_of, pages_of, with_dropouts }
+import ./samples { Dropout, Samples, bits_of, pages_of, with_dropouts }
 
-type Few = List<Sample> where it.size <= 8
 type Place = Int where 0 <= it < 32
 
 fn heard(bits: [Bit]) -> List<Message> { gather(framing.split(bits)) }
 
-test "every page comes through with a flip in every word" (samples: Few, places: [Place; 7]) {
+test "every page comes through with a flip in every word" (
+  samples: Samples<0, 8>,
+  places: [Place; 7],
+) {
   sent = pages_of(samples)
   var bits = bits_of(sent)
   for word in 0..bits.size / 32 { bits[word * 32 + places[word % 7]] ^= 1 }
@@ -71,7 +73,7 @@ fn expect_only_own_text(sent: [Page], bits: [Bit]) {
 }
 
 test "whatever words are lost, an address gets only its own text" (
-  samples: Few,
+  samples: Samples<0, 8>,
   losses: List<(u8, Place)>,
 ) {
   sent = pages_of(samples)
@@ -85,7 +87,7 @@ test "whatever words are lost, an address gets only its own text" (
 }
 
 test "wherever the signal drops out, an address gets only its own text" (
-  samples: Few,
+  samples: Samples<0, 8>,
   dropouts: List<Dropout>,
 ) {
   sent = pages_of(samples)

@@ -23,6 +23,8 @@ type Wording = numbered(Length) | awkward(u8, Length) | anything(List<Printable>
 
 pub data Sample { priority: Priority, pager: Pager, function: Function, wording: Wording }
 
+pub type Samples<fewest, most> = List<Sample> where fewest <= it.size <= most
+
 pub fn pages_of(samples: [Sample]) -> List<Page> {
   var made = List<Page>()
   for index, sample in samples {

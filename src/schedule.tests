@@ -1,7 +1,5 @@
 import ./pages
-import ./samples { Sample, pages_of }
-
-type Few = List<Sample> where it.size <= 12
+import ./samples { Sample, Samples, pages_of }
 
 fn texts_in_order(file: Str, first: Address? = none) -> Text {
   order(pages.parse(file), first).map(page => "{page.text}").join(" ")
@@ -34,7 +32,7 @@ test "the written order stays if no other is shorter" {
   expect texts_in_order("urgent 24 a\nurgent 8 b\nurgent 16 c") == "a b c"
 }
 
-test "each pager gets its urgent pages and then the rest, as written" (samples: Few) {
+test "each pager gets its urgent pages and then the rest, as written" (samples: Samples<0, 12>) {
   written = pages_of(samples)
   expect order(written).sorted_by(page => page.address)
     == written.sorted_by(page => (page.address, page.priority == :routine))
@@ -71,8 +69,6 @@ test "with no other urgent page, all of the chosen pager's pages go first" {
     == "fire swap drill"
 }
 
-type Handful = List<Sample> where 1 <= it.size <= 6
-
 // What follows is a slow model of the rules, which shares no code with the real ones.
 fn model_precedes(page: Page, other: Page, first: Address) -> Bool {
   if page.priority != other.priority { return page.priority == :urgent }
@@ -97,7 +93,9 @@ fn model_soonest(left: [Page], first: Address, start: Int) -> Int {
     else start
 }
 
-test "whichever pager goes first, the order is allowed, and none ends sooner" (samples: Handful) {
+test "whichever pager goes first, the order is allowed, and none ends sooner" (
+  samples: Samples<1, 6>,
+) {
   written = pages_of(samples)
   for chosen in written {
     sent = order(written, chosen.address)

@@ -1,6 +1,4 @@
-import ./samples { Sample, pages_of }
-
-type Few = List<Sample> where it.size <= 6
+import ./samples { Sample, Samples, pages_of }
 
 // A slow model of sending a page, which waits a word at a time.
 fn model_end(page: Page, start: Int) -> Int {
@@ -22,7 +20,7 @@ fn model_soonest(pages: [Page], start: Int) -> Int {
   ends.min() else start
 }
 
-test "no order of a few pages ends sooner" (samples: Few, start: u8) {
+test "no order of a few pages ends sooner" (samples: Samples<0, 6>, start: u8) {
   pages = pages_of(samples)
   var end = Int(start)
   for index in short_order(pages, start) { end = model_end(pages[index], end) }

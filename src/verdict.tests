@@ -1,6 +1,6 @@
 import random
 import ./framing
-import ./samples { Sample, bits_of, pages_of }
+import ./samples { Samples, bits_of, pages_of }
 import ./schedule
 
 fn outcomes(file: Str, found: [Finding]) -> List<Outcome> {
@@ -39,10 +39,8 @@ test "a leftover page is a repeat, unexpected or someone else's" {
     == [:arrived, :other, :unexpected, :unexpected, :repeat]
 }
 
-type Few = List<Sample> where it.size <= 5
-
 test "what's sent passes with a flip in every word, even if each page is written twice" (
-  drawn: Few,
+  drawn: Samples<0, 5>,
   first_flip: u8,
 ) {
   written =

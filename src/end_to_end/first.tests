@@ -1,9 +1,9 @@
 // How `--first` puts one pager ahead, and when it's refused.
 import server/scenarios { CommandResult, run_command }
-import ../samples { pages_of }
+import ../samples { Samples, pages_of }
 import ./tool {
-  Few, callout, cancellation, file_of, lone_return_message, recording_of, refusal, rows_of,
-  two_pages, with_tool,
+  callout, cancellation, file_of, lone_return_message, recording_of, refusal, rows_of, two_pages,
+  with_tool,
 }
 
 const repeated_first_message = "--first: can only be given once (see --help)"
@@ -128,8 +128,10 @@ test "--first doesn't put a routine page ahead of an urgent one" with scenarios 
   })
 }
 
-test "with --first, what's sent is as planned, and passes check" (samples: Few, choice: u8)
-    with scenarios {
+test "with --first, what's sent is as planned, and passes check" (
+  samples: Samples<1, 8>,
+  choice: u8,
+) with scenarios {
   written = pages_of(samples)
   option = "--first {written[Int(choice) % written.size].address}"
   with_tool(() => {

@@ -1,9 +1,9 @@
 // What `plan` shows and `encode` prints, and that they agree.
 import server/scenarios { CommandResult, run_command }
 import ../pages { Page }
-import ../samples { pages_of }
+import ../samples { Samples, pages_of }
 import ../schedule
-import ./tool { Few, file_of, rows_of, two_pages, with_tool }
+import ./tool { file_of, rows_of, two_pages, with_tool }
 
 test "plan shows the order, the airtime and what reordering saved" with scenarios {
   // At 3200 baud a word takes 10 ms. The first page has five words, and a sync word among them.
@@ -65,7 +65,8 @@ test "encode ends a full batch with an idle one" with scenarios {
   })
 }
 
-test "decode shows what was written, at the times in the plan" (samples: Few) with scenarios {
+test "decode shows what was written, at the times in the plan" (samples: Samples<1, 8>)
+    with scenarios {
   written = pages_of(samples)
   file = file_of(written)
   sent = schedule.order(written.map(page => Page { ..page, text: page.text.trim() }))

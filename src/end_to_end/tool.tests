@@ -3,9 +3,6 @@
 import server/scenarios { CommandResult }
 import ../main
 import ../pages { Page }
-import ../samples { Sample }
-
-pub type Few = List<Sample> where 1 <= it.size <= 8
 
 pub const two_pages = "routine 8 Drill\nurgent 1234567/1 Barn fire\n"
 pub const callout = "urgent 1200000/1 Engine 2 respond\n"
