@@ -2,11 +2,11 @@ import ./batches
 import ./words
 import ./pages
 import ./recording { Bit }
-import ./samples { Dropout, Samples, bits_of, pages_of, with_dropouts }
+import ./samples {
+  Dropout, Flip, PartOfAWord, Samples, bits_of, pages_of, with_a_flip_per_word, with_dropouts,
+}
 
 type Slip = Int where 1 <= it <= 100
-type PartOfAWord = Int where 0 < it < 32
-type Flip = Int where 0 <= it <= 32  // 32 leaves a word alone.
 
 fn found(bits: [Bit]) -> List<Finding> { in_recording(framing.split(bits)) }
 
@@ -50,12 +50,7 @@ test "each page is listed as it was sent, with up to one flip in each word" (
   flips: [Flip; 7],
 ) {
   sent = pages_of(samples)
-  var bits = bits_of(sent)
-  for word in 0..bits.size / 32 {
-    if flips[word % 7] < 32 { bits[word * 32 + flips[word % 7]] ^= 1 }
-  }
-
-  listed = found(bits)
+  listed = found(with_a_flip_per_word(bits_of(sent), word => flips[word % 7]))
   expect listed.size == sent.size
   for index, page in sent {
     // The page's own words, counted from the start of the preamble.
@@ -169,10 +164,7 @@ test "whatever slips in the batch that a recording stops with, no wrong page is 
   flips: [Flip; 7],
 ) {
   sent = pages_of(samples)
-  var bits = bits_of(sent)
-  for word in 0..bits.size / 32 {
-    if flips[word % 7] < 32 { bits[word * 32 + flips[word % 7]] ^= 1 }
-  }
+  bits = with_a_flip_per_word(bits_of(sent), word => flips[word % 7])
 
   // The recorder stops after any batch, however many bits were lost or repeated.
   end = 576 + 544 * (1 + Int(batch) % ((bits.size - 576) / 544))

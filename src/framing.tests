@@ -1,7 +1,5 @@
 import ./pages
-import ./samples { Samples, bits_of, bits_of_words, pages_of }
-
-type Shift = Int where 0 < it < 32
+import ./samples { PartOfAWord, Samples, bits_of, bits_of_words, pages_of }
 
 // The first sync word is at bit 576, and the second at 1120.
 fn two_batches() -> List<Bit> { bits_of(pages.parse("urgent 15 Barn fire")) }
@@ -118,7 +116,7 @@ test "any bits at all are accounted for" (before: List<Bit>, cut: u16, after: Li
 test "wherever a recording begins, no false sync word is trusted" (
   samples: Samples<0, 8>,
   word: u8,
-  shift: Shift,
+  shift: PartOfAWord,
   cut: u16,
 ) {
   // Every batch gets a copy of the sync word, across the same two of its words.

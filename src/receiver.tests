@@ -1,21 +1,18 @@
 import ./characters
 import ./pages { Page }
 import ./recording { Bit }
-import ./samples { Dropout, Samples, bits_of, pages_of, with_dropouts }
-
-type Place = Int where 0 <= it < 32
+import ./samples {
+  BitOffset, Dropout, Samples, bits_of, pages_of, with_a_flip_per_word, with_dropouts,
+}
 
 fn heard(bits: [Bit]) -> List<Message> { gather(framing.split(bits)) }
 
 test "every page comes through with a flip in every word" (
   samples: Samples<0, 8>,
-  places: [Place; 7],
+  flips: [BitOffset; 7],
 ) {
   sent = pages_of(samples)
-  var bits = bits_of(sent)
-  for word in 0..bits.size / 32 { bits[word * 32 + places[word % 7]] ^= 1 }
-
-  messages = heard(bits)
+  messages = heard(with_a_flip_per_word(bits_of(sent), word => flips[word % 7]))
   expect messages.size == sent.size
   for index, page in sent {
     expect messages[index].recipient == (page.address, page.function)
@@ -74,13 +71,13 @@ fn expect_only_own_text(sent: [Page], bits: [Bit]) {
 
 test "whatever words are lost, an address gets only its own text" (
   samples: Samples<0, 8>,
-  losses: List<(u8, Place)>,
+  losses: List<(u8, BitOffset)>,
 ) {
   sent = pages_of(samples)
   var bits = bits_of(sent)
-  for word, place in Map.of(losses, loss => (loss.0 % (bits.size / 32), loss.1)) {
-    bits[word * 32 + place] ^= 1
-    bits[word * 32 + (place + 11) % 32] ^= 1
+  for word, offset in Map.of(losses, loss => (loss.0 % (bits.size / 32), loss.1)) {
+    bits[word * 32 + offset] ^= 1
+    bits[word * 32 + (offset + 11) % 32] ^= 1
   }
 
   expect_only_own_text(sent, bits)

@@ -80,6 +80,21 @@ pub fn bits_of_words(sent: [Word]) -> List<Bit> {
   bits
 }
 
+// How many of its word's bits are heard ahead of a bit.
+pub type BitOffset = Int where 0 <= it < 32
+pub type Flip = Int where 0 <= it <= 32  // This is a BitOffset, or 32 to leave the word alone.
+pub type PartOfAWord = Int where 0 < it < 32
+
+// `flip_in` is given each word's index, counting from the start of the preamble.
+pub fn with_a_flip_per_word(take bits: List<Bit>, flip_in: fn(Int) -> Flip) -> List<Bit> {
+  for word in 0..bits.size / 32 {
+    flip = flip_in(word)
+    if flip < 32 { bits[word * 32 + flip] ^= 1 }
+  }
+
+  bits
+}
+
 type Run = Int where 1 <= it <= 3
 
 // A run of whole words that are stuck at one level.

@@ -1,5 +1,6 @@
 import ./pages
 import ./samples { Sample, Samples, pages_of }
+import ./search { model_end }
 
 fn texts_in_order(file: Str, first: Address? = none) -> Text {
   order(pages.parse(file), first).map(page => "{page.text}").join(" ")
@@ -74,12 +75,6 @@ fn model_precedes(page: Page, other: Page, first: Address) -> Bool {
   if page.priority != other.priority { return page.priority == :urgent }
   if page.address == other.address { return page.line < other.line }
   page.address == first
-}
-
-fn model_end(page: Page, start: Int) -> Int {
-  var position = start
-  while position % 16 / 2 != page.address % 8 { position += 1 }
-  position + 1 + (page.text.size * 7 + 19) / 20
 }
 
 // Tries every order that the rules allow.

@@ -1,7 +1,7 @@
 import ./samples { Sample, Samples, pages_of }
 
 // A slow model of sending a page, which waits a word at a time.
-fn model_end(page: Page, start: Int) -> Int {
+pub fn model_end(page: Page, start: Int) -> Int {
   var position = start
   while position % 16 / 2 != page.address % 8 { position += 1 }
   position + 1 + (page.text.size * 7 + 19) / 20

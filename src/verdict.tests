@@ -1,6 +1,6 @@
 import random
 import ./framing
-import ./samples { Samples, bits_of, pages_of }
+import ./samples { Samples, bits_of, pages_of, with_a_flip_per_word }
 import ./schedule
 
 fn outcomes(file: Str, found: [Finding]) -> List<Outcome> {
@@ -45,8 +45,8 @@ test "what's sent passes with a flip in every word, even if each page is written
 ) {
   written =
     pages_of(drawn) + pages_of(drawn).reversed().map(page => Page { ..page, priority: :urgent })
-  var bits = bits_of(schedule.order(written))
-  for word in 0..bits.size / 32 { bits[word * 32 + (word * 7 + first_flip) % 32] ^= 1 }
+  sent = bits_of(schedule.order(written))
+  bits = with_a_flip_per_word(sent, word => (word * 7 + first_flip) % 32)
   judged = rows(written, findings.in_recording(framing.split(bits)))
   expect passes(judged) and judged.size == written.size
 }
