@@ -1,6 +1,6 @@
 // Lays pages out in batches, in the order given, with each address in its own slot.
 import ./characters
-import ./check_bits { Bit, flipped }
+import ./check_bits { BitIndex, flipped }
 import ./pages { Page }
 import ./words { Slot, Word, batch_words, preamble_words, slot_at, slot_of }
 
@@ -131,7 +131,7 @@ fn word_on_air(sent: [Word], index: Size) -> u32 {
   word.codeword()
 }
 
-pub proof fn every_word_sent_survives_a_flip(pages: [Page], word: Word, bit: Bit) {
+pub proof fn every_word_sent_survives_a_flip(pages: [Page], word: Word, bit: BitIndex) {
   require word == :sync or lay_out(pages).words.has(word)
 
   claim words.read(word.codeword()) == (word, false)

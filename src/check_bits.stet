@@ -4,7 +4,7 @@ part proofs/check_bits
 
 pub type Data = u32 where it < 1 << 21
 type Check = u32 where it < 1 << 10
-pub type Bit = Int where 0 <= it < 32
+pub type BitIndex = Int where 0 <= it < 32  // A position in a word, from its lowest bit up.
 
 // What was read from a codeword, and whether a flipped bit had to be put right first.
 pub data Reading { data: Data, is_repaired: Bool }
@@ -33,7 +33,7 @@ pub fn protect(data: Data) -> u32 {
 // The number of bits in which two words differ.
 pub fn distance(a: u32, b: u32) -> Int { (a ^ b).count_ones() }
 
-pub fn flipped(word: u32, bit: Bit) -> u32 { word ^ (u32(1) << bit) }
+pub fn flipped(word: u32, bit: BitIndex) -> u32 { word ^ (u32(1) << bit) }
 
 fn is_codeword(word: u32) -> Bool { protect(word >> 11) == word }
 
@@ -64,7 +64,7 @@ pub proof fn a_clean_word_is_read(data: Data) {
   claim repair(protect(data)) == Reading { data, is_repaired: false }
 }
 
-pub proof fn one_flip_is_corrected(data: Data, bit: Bit) {
+pub proof fn one_flip_is_corrected(data: Data, bit: BitIndex) {
   claim repair(flipped(protect(data), bit)) == Reading { data, is_repaired: true }
 
   spec heard = flipped(protect(data), bit)

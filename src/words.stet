@@ -92,7 +92,7 @@ pub spec fn is_distinct(word: Word) -> Bool {
   Word.from_data(word.data()) == word and not is_dropout(word.data())
 }
 
-pub proof fn a_word_survives_any_single_flip(word: Word, bit: check_bits.Bit) {
+pub proof fn a_word_survives_any_single_flip(word: Word, bit: check_bits.BitIndex) {
   require is_distinct(word)
 
   claim read(word.codeword()) == (word, false)

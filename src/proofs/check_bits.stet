@@ -1,6 +1,6 @@
 part of check_bits
 
-pub proof fn a_flip_is_one_bit(word: u32, bit: Bit) {
+pub proof fn a_flip_is_one_bit(word: u32, bit: BitIndex) {
   claim distance(flipped(word, bit), word) == 1 by bits
   claim distance(word, flipped(word, bit)) == 1 by bits
   claim flipped(flipped(word, bit), bit) == word by bits
