@@ -2,8 +2,9 @@
 """Checks 100,000 pages for one pager with the built program: whole, backward and all damaged."""
 import os
 import re
-import resource
 import subprocess
+
+from timing import timed_run
 
 COUNT = 100_000
 MAX_CPU_SECONDS = 15  # Each takes a second or so. Comparing every pair of pages would take minutes.
@@ -23,23 +24,13 @@ def cut_off(recording):
     return re.sub(rb"(?m)^[01]{32}(?=  # slot . idle)", b"0" * 32, recording)
 
 
-def cpu_seconds():
-    usage = resource.getrusage(resource.RUSAGE_CHILDREN)
-    return usage.ru_utime + usage.ru_stime
-
-
 def expect(texts, recording, code, repeats, verdict):
     with open("pages", "wb") as file:
         file.write(file_of(texts))
-    before = cpu_seconds()
-    done = subprocess.run([os.environ["PROGRAM"], "check", "pages"], input=recording,
-                          stdout=subprocess.PIPE, timeout=120)
-    spent = cpu_seconds() - before
-    lines = done.stdout.decode().splitlines()
-    print(f"{spent:.1f} s  {lines[-1]}")
-    assert (done.returncode, lines[-1]) == (code, verdict)
-    assert len(lines) == COUNT + repeats + 3 and done.stdout.count(b" repeat ") == repeats
-    assert spent < MAX_CPU_SECONDS
+    exit_code, lines = timed_run(["check", "pages"], recording, MAX_CPU_SECONDS, timeout=120)
+    assert (exit_code, lines[-1]) == (code, verdict)
+    assert len(lines) == COUNT + repeats + 3
+    assert sum(line.count(" repeat ") for line in lines) == repeats
 
 
 ALL_ARRIVED = "PASS: 100,000 of 100,000 arrived, 0 too early, 0 damaged, 0 missing, 0 unexpected."

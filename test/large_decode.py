@@ -1,9 +1,8 @@
 #!/usr/bin/env python3
 """Times the built program on long, contrived recordings."""
 import itertools
-import os
-import resource
-import subprocess
+
+from timing import timed_run
 
 MAX_CPU_SECONDS = 10  # Each takes under a second. Searching ahead from every batch takes minutes.
 
@@ -16,18 +15,8 @@ DROPOUT = "0" * 32
 PREAMBLE = "10" * 16
 
 
-def cpu_seconds():
-    usage = resource.getrusage(resource.RUSAGE_CHILDREN)
-    return usage.ru_utime + usage.ru_stime
-
-
 def run(arguments, recording):
-    """Returns the exit code and the lines that were printed."""
-    before = cpu_seconds()
-    done = subprocess.run([os.environ["PROGRAM"], *arguments], input=recording.encode(),
-                          stdout=subprocess.PIPE, timeout=60)
-    assert cpu_seconds() - before < MAX_CPU_SECONDS
-    return done.returncode, done.stdout.decode().splitlines()
+    return timed_run(arguments, recording.encode(), MAX_CPU_SECONDS, timeout=60)
 
 
 with open("pages", "w") as file:
