@@ -6,6 +6,7 @@ import ./batches
 import ./findings
 import ./framing
 import ./pages { Page }
+import ./plans
 import ./recording
 import ./report { Baud }
 import ./schedule
@@ -89,7 +90,8 @@ fn first_address(ordering: Ordering, written: [Page]) -> Address? {
 
 fn plan(file: cli.FileOrDash?, baud: Baud, ordering: Ordering) -> u8 {
   written = read_pages(file)
-  text = report.plan(written, first_address(ordering, written), baud)
+  planned = plans.to_send(written, first_address(ordering, written))
+  text = report.planned(planned, plans.without_reordering(written), baud)
   io.with_stdout(add => add(text))
   0
 }
@@ -103,8 +105,8 @@ fn encode(file: cli.FileOrDash?, ordering: Ordering) -> u8 {
   }
 
   written = read_pages(file)
-  layout = batches.lay_out(schedule.order(written, first_address(ordering, written)))
-  print_lines(recording.lines_of(layout))
+  planned = plans.to_send(written, first_address(ordering, written))
+  print_lines(recording.lines_of(planned.layout))
   0
 }
 

@@ -4,9 +4,9 @@ import ./batches { Layout, index_on_air }
 import ./findings { Finding }
 import ./framing { Span }
 import ./pages { Page }
-import ./schedule
+import ./plans { Plan }
 import ./verdict { Outcome, Row }
-import ./words { Address, batch_words, word_bits }
+import ./words { batch_words, word_bits }
 
 pub type Baud = Int where it >= 1
 
@@ -18,21 +18,21 @@ fn waiting_words(layout: Layout) -> Int {
   layout.words[..last_start].count(word => word == :idle)
 }
 
-pub fn plan(written: [Page], first: Address?, baud: Baud) -> Text {
-  ordered = schedule.order(written, first)
-  layout = batches.lay_out(ordered)
+pub fn planned(plan: Plan, unordered: Plan, baud: Baud) -> Text {
+  layout = plan.layout
   var rows: List<List<Text>> = [
     ["START", "AIRTIME", "ADDRESS", "BATCH", "SLOT", "PRIORITY", "TEXT"],
   ]
-  for index, page in ordered { rows.push(planned_row(page, layout.starts[index], baud)) }
+  for index, page in plan.pages { rows.push(planned_row(page, layout.starts[index], baud)) }
 
+  page_count = plan.pages.size.with_noun("page", "pages")
   batch_count = (layout.words.size / batch_words).with_noun("batch", "batches")
   total = time_of(batches.transmission(layout.words).size * word_bits, baud)
   waiting = waiting_words(layout).with_noun("idle word", "idle words")
-  unordered = batches.lay_out(written.sorted_by(page => page.priority == :routine))
+  unordered_waiting = waiting_words(unordered.layout).with_commas()
   unicode.format_table(rows, [:right, :right, :left, :right, :right])
-    + "\n{ordered.size.with_noun("page", "pages")} in {batch_count}, {total} on the air at {baud} baud.\n"
-    + "{waiting} spent waiting for slots ({waiting_words(unordered).with_commas()} without reordering).\n"
+    + "\n{page_count} in {batch_count}, {total} on the air at {baud} baud.\n"
+    + "{waiting} spent waiting for slots ({unordered_waiting} without reordering).\n"
 }
 
 fn planned_row(page: Page, position: Size, baud: Baud) -> List<Text> {
