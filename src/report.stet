@@ -6,11 +6,13 @@ import ./framing { Span }
 import ./pages { Page }
 import ./plans { Plan }
 import ./verdict { Outcome, Row }
-import ./words { batch_words, word_bits }
+import ./words { Address, Function, batch_words, word_bits }
 
 pub type Baud = Int where it >= 1
 
 fn time_of(bits: Int, baud: Baud) -> Text { "{(F64(bits) * 1000.0 / F64(baud)).to_fixed(1)} ms" }
+
+fn recipient_text(address: Address, function: Function) -> Text { "{address}/{function}" }
 
 // The idle words that only fill out the last batch aren't counted.
 fn waiting_words(layout: Layout) -> Int {
@@ -41,7 +43,7 @@ fn planned_row(page: Page, position: Size, baud: Baud) -> List<Text> {
   [
     time_of(first * word_bits, baud),
     time_of((end - first) * word_bits, baud),
-    "{page.address}/{page.function}",
+    recipient_text(page.address, page.function),
     "{position / batch_words + 1}",
     "{words.slot_at(position)}",
     page.priority.name,
@@ -69,7 +71,7 @@ fn decoded_row(finding: Finding, baud: Baud) -> List<Text> {
   [
     time_of(finding.start, baud),
     time_of(finding.end - finding.start, baud),
-    if finding.recipient is some((address, function)) { "{address}/{function}" } else { "?" },
+    finding.recipient.map(((address, function)) => recipient_text(address, function)) else "?",
     "{finding.repairs}",
     finding.status.text,
     finding.text,
@@ -105,9 +107,9 @@ fn tally(judged: [Row], outcome: Outcome) -> Text {
 
 fn checked_row(page: Page?, finding: Finding?, outcome: Outcome, baud: Baud) -> List<Text> {
   (recipient, text) = match (page, finding) {
-    (some(written), _) => ("{written.address}/{written.function}", "{written.text}")
+    (some(written), _) => (recipient_text(written.address, written.function), "{written.text}")
     (none, some(heard)) if heard.recipient is some((address, function)) =>
-      ("{address}/{function}", heard.text)
+      (recipient_text(address, function), heard.text)
     else => panic("a row has a written page or a heard one")
   }
 
