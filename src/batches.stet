@@ -81,8 +81,9 @@ pub fn lay_out(pages: [Page]) -> Layout {
   }
 
   claim result.words.count(word => word != :idle) == pages.sum(page => page.word_count())
-  claim result.words.size % batch_words == 0 and result.words.last() == :idle
   claim is_padded(result.words, pages, result.starts)
+
+  // The words fill whole batches, end with an idle word, and can't be taken for any others.
   claim can_be_sent(result.words)
 
   var sent = List<Word>(), starts = List<Size>()
