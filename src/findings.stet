@@ -191,8 +191,9 @@ fn doubted_batches(spans: [Span]) -> List<Finding> {
   found
 }
 
-// In any recording, a page begins at its own address word, and all of its text comes from before
-// the next word that was lost. It's only ok if its end was heard before that word.
+// What `receiver.nothing_crosses_a_loss` says of messages still holds of the address, the text and
+// the status that are listed. A page begins at its own address word, and all of its text comes from
+// before the next loss or preamble. It's only ok if its end was heard before that.
 pub proof fn no_page_crosses_a_loss(
   bits: [Bit],
   spans: [Span],

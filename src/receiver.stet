@@ -41,20 +41,13 @@ pub fn gather(spans: [Span]) -> List<Message> {
   messages
 }
 
-// An unreadable word may have been someone else's address, so no message reaches across one, or is
-// called whole when it stops at one.
-pub proof fn nothing_crosses_an_unreadable_word(spans: [Span], lost: Size) {
-  require lost < spans.size, spans[lost].content is :unreadable | :noise
-
-  claim every message in gather(spans) {
-    message.first > lost or message.end < lost or message.end == lost and not message.is_whole
-  }
-}
-
-// The same goes for a word that was lost to a dropout, in any recording.
-pub proof fn nothing_crosses_a_dropout(bits: [Bit], spans: [Span], lost: Size) {
-  require spans == framing.split(bits)
-  require lost < spans.size, bitstream.has_dropout_at(bits, spans[lost].start)
+// This carries the rule that no text crosses a loss. A lost word may have been someone else's
+// address, so no message reaches across one, or is called whole when it stops at one. That goes for
+// text with no address too. `findings.no_page_crosses_a_loss` follows it through to a listed page.
+pub proof fn nothing_crosses_a_loss(bits: [Bit], spans: [Span], lost: Size) {
+  require lost < spans.size
+  require spans[lost].content is :unreadable | :noise
+    or spans == framing.split(bits) and bitstream.has_dropout_at(bits, spans[lost].start)
 
   claim every message in gather(spans) {
     message.first > lost or message.end < lost or message.end == lost and not message.is_whole
