@@ -91,7 +91,7 @@ fn first_address(ordering: Ordering, written: [Page]) -> Address? {
 fn plan(file: cli.FileOrDash?, baud: Baud, ordering: Ordering) -> u8 {
   written = read_pages(file)
   planned = plans.to_send(written, first_address(ordering, written))
-  text = report.planned(planned, plans.without_reordering(written), baud)
+  text = report.planned(planned, plans.waiting_without_reordering(written), baud)
   io.with_stdout(add => add(text))
   0
 }

@@ -10,15 +10,18 @@ pub data Plan {
 }
 
 pub fn to_send(written: [Page], first: Address?) -> Plan {
-  in_order(schedule.order(written, first))
+  ordered = schedule.order(written, first)
+  layout = batches.lay_out(ordered)
+  Plan { pages: ordered, layout }
 }
 
-// What reordering is measured against: the urgent pages as written, and then the routine ones.
-pub fn without_reordering(written: [Page]) -> Plan {
-  in_order(written.sorted_by(page => page.priority == :routine))
+// The idle words that only fill out the last batch aren't counted.
+pub fn waiting_words(layout: Layout) -> Int {
+  last_start = layout.starts.last() else return 0
+  layout.words[..last_start].count(word => word == :idle)
 }
 
-fn in_order(take pages: List<Page>) -> Plan {
-  layout = batches.lay_out(pages)
-  Plan { pages, layout }
+// Reordering is measured against sending the urgent pages as written, and then the routine ones.
+pub fn waiting_without_reordering(written: [Page]) -> Int {
+  waiting_words(batches.lay_out(written.sorted_by(page => page.priority == :routine)))
 }

@@ -1,6 +1,6 @@
 // The tables that people read.
 import unicode
-import ./batches { Layout, index_on_air }
+import ./batches { index_on_air }
 import ./findings { Finding }
 import ./framing { Span }
 import ./pages { Page }
@@ -14,13 +14,7 @@ fn time_of(bits: Int, baud: Baud) -> Text { "{(F64(bits) * 1000.0 / F64(baud)).t
 
 fn recipient_text(address: Address, function: Function) -> Text { "{address}/{function}" }
 
-// The idle words that only fill out the last batch aren't counted.
-fn waiting_words(layout: Layout) -> Int {
-  last_start = layout.starts.last() else return 0
-  layout.words[..last_start].count(word => word == :idle)
-}
-
-pub fn planned(plan: Plan, unordered: Plan, baud: Baud) -> Text {
+pub fn planned(plan: Plan, unordered_waiting: Int, baud: Baud) -> Text {
   layout = plan.layout
   var rows: List<List<Text>> = [
     ["START", "AIRTIME", "ADDRESS", "BATCH", "SLOT", "PRIORITY", "TEXT"],
@@ -30,11 +24,10 @@ pub fn planned(plan: Plan, unordered: Plan, baud: Baud) -> Text {
   page_count = plan.pages.size.with_noun("page", "pages")
   batch_count = (layout.words.size / batch_words).with_noun("batch", "batches")
   total = time_of(batches.transmission(layout.words).size * word_bits, baud)
-  waiting = waiting_words(layout).with_noun("idle word", "idle words")
-  unordered_waiting = waiting_words(unordered.layout).with_commas()
+  waiting = plans.waiting_words(layout).with_noun("idle word", "idle words")
   unicode.format_table(rows, [:right, :right, :left, :right, :right])
     + "\n{page_count} in {batch_count}, {total} on the air at {baud} baud.\n"
-    + "{waiting} spent waiting for slots ({unordered_waiting} without reordering).\n"
+    + "{waiting} spent waiting for slots ({unordered_waiting.with_commas()} without reordering).\n"
 }
 
 fn planned_row(page: Page, position: Size, baud: Baud) -> List<Text> {
