@@ -1,58 +1,120 @@
 # firepager
 
-Checks a fire company's paging setup with made-up callouts. It packs pages into POCSAG batches,
-urgent ones first, in an order that wastes little air. It also decodes test recordings, repairs
-flipped bits, reports each page's airtime, and says whether every page got through.
+firepager lets a fire company test its paging setup with made-up callouts. You write some pages, and it
+turns them into the bits that a POCSAG transmitter sends. You record what a receiver hears, and it tells
+you whether every page got through, unchanged and in a safe order.
 
-Build it with `stet build -o tmp/firepager`. Each command reads standard input if its last file is left out.
-Save files as UTF-8 or ASCII, and not as UTF-16.
+## Run a test
+Build the program, from the top of this project.
 
-## Plan
-Write a page on each line, as in [examples/tuesday.txt](examples/tuesday.txt): `urgent` or `routine`,
-an address from 8 to 2097151, and text in printable ASCII, or none for just a tone. An address may
-end with a function from `/0` to `/3` (the default), by which many pagers choose their tone.
+    $ stet build -o tmp/firepager
 
-    $ tmp/firepager plan examples/tuesday.txt
-        START   AIRTIME  ADDRESS    BATCH  SLOT  PRIORITY  TEXT
-     506.7 ms  186.7 ms  1200000/1      1     0  urgent    Engine 2 respond
-     693.3 ms   26.7 ms  1200003/0      1     3  urgent
-     826.7 ms  293.3 ms  1200006/1      1     6  urgent    Chimney fire, 14 Mill Rd
-    1226.7 ms  240.0 ms  1200021/3      2     5  routine   Hose test Saturday
-    1520.0 ms  213.3 ms  1200010/3      3     2  routine   Drill at 7 tonight
+**1. Write the pages,** one on each line. This file comes with the project.
 
-    5 pages in 3 batches, 1840.0 ms on the air at 1200 baud.
-    10 idle words spent waiting for slots (48 without reordering).
+    $ cat examples/tuesday.txt
+    # Made-up callouts for a test of the pagers.
+    routine 1200010   Drill at 7 tonight
+    urgent  1200006/1 Chimney fire, 14 Mill Rd
+    routine 1200021   Hose test Saturday
+    urgent  1200000/1 Engine 2 respond
+    urgent  1200003/0
 
-A page's airtime runs from its address to its last text word, with any sync words between. `plan`,
-`decode` and `check` take `--baud 512`, or any other speed.
+A page is `urgent` or `routine`, and then has a pager's address and the text to show. A page with no text
+only sounds a tone. The number after a `/` is the page's *function*, by which many pagers choose their tone.
 
-### Choosing who goes first
-`plan` and `encode` take `--first ADDRESS`, a plain number with no function. That pager's pages go to
-the front, whatever their functions, and the rest are fitted in after them. This can take more air, so
-the figure for "without reordering" may be the smaller one. An address with no page in the file is refused,
-and so is a second `--first`.
+**2. Encode them** as a text file of 0s and 1s.
 
-    $ tmp/firepager plan examples/tuesday.txt --first 1200006
-        START   AIRTIME  ADDRESS    BATCH  SLOT  PRIORITY  TEXT
-     826.7 ms  293.3 ms  1200006/1      1     6  urgent    Chimney fire, 14 Mill Rd
-    1120.0 ms   26.7 ms  1200003/0      2     3  urgent
-    1413.3 ms  186.7 ms  1200000/1      3     0  urgent    Engine 2 respond
-    1680.0 ms  240.0 ms  1200021/3      3     5  routine   Hose test Saturday
-    1973.3 ms  213.3 ms  1200010/3      4     2  routine   Drill at 7 tonight
+    $ tmp/firepager encode examples/tuesday.txt > tmp/sent
 
-    5 pages in 4 batches, 2293.3 ms on the air at 1200 baud.
-    26 idle words spent waiting for slots (48 without reordering).
+**3. Send those bits, and check what was heard.** Save the receiver's 0s and 1s in a file, which is called a
+*recording*, and give `check` both the pages and that. Here `cp` stands in for a perfect radio.
 
-Urgent callouts still precede all routine notices. So that pager's routine pages wait for everyone's
-urgent ones, and then lead the routine ones. To send one sooner, write it as `urgent`.
+    $ cp tmp/sent tmp/heard
+    $ tmp/firepager check examples/tuesday.txt tmp/heard
+    LINE      START  ADDRESS    PRIORITY  RESULT   STATUS  TEXT
+       2  1520.0 ms  1200010/3  routine   arrived  ok      Drill at 7 tonight
+       3   826.7 ms  1200006/1  urgent    arrived  ok      Chimney fire, 14 Mill Rd
+       4  1226.7 ms  1200021/3  routine   arrived  ok      Hose test Saturday
+       5   506.7 ms  1200000/1  urgent    arrived  ok      Engine 2 respond
+       6   693.3 ms  1200003/0  urgent    arrived  ok
 
-## Encode and decode
-A recording is a text file of 0s and 1s, in which white space and `#` comments are ignored. `encode`
-labels each word, so that it's easy to damage one. Here `sed` flips a bit in one word, and two in
-another.
+    PASS: 5 of 5 arrived, 0 too early, 0 damaged, 0 missing, 0 unexpected.
 
-    $ tmp/firepager encode examples/tuesday.txt > tmp/recording
-    $ sed '21s/^1/0/; 34s/^11/00/' tmp/recording | tmp/firepager decode
+Here `sed` stands in for a bad one, which ruins part of one page's text and another page's address.
+
+    $ sed '34s/^11/00/; /address 1200021/s/^01/10/' tmp/sent > tmp/heard
+    $ tmp/firepager check examples/tuesday.txt tmp/heard
+    LINE      START  ADDRESS    PRIORITY  RESULT   STATUS   TEXT
+       2  1520.0 ms  1200010/3  routine   arrived  ok       Drill at 7 tonight
+       3   826.7 ms  1200006/1  urgent    damaged  cut off  Chimney fire, 14 Mill Rd
+       4          -  1200021/3  routine   missing  -        Hose test Saturday
+       5   506.7 ms  1200000/1  urgent    arrived  ok       Engine 2 respond
+       6   693.3 ms  1200003/0  urgent    arrived  ok
+
+    FAIL: 3 of 5 arrived, 0 too early, 1 damaged, 1 missing, 0 unexpected.
+
+Read the [limits](#limits) before you rely on a result.
+
+## How pages go on the air
+- A **word** is 32 bits long. It holds an address or a piece of text, and check bits by which one flipped
+  bit can be repaired. A page is an address word followed by its text words, with 7 bits for each character.
+- A **sync word** is a fixed word that shows a receiver where the words begin.
+- A **batch** is a sync word and the 16 words after it.
+- A **slot** is one of a batch's eight pairs of words, which POCSAG calls frames. To save its battery, a
+  pager listens for its address in just one slot, which is the address's remainder when divided by 8. The
+  text runs on through the following slots and batches.
+- An **idle word** is a fixed word that's sent when there's nothing else to send, as when a page waits for
+  its slot.
+- A **transmission** is a **preamble** of 576 alternating bits, which wakes the pagers, and then whole
+  batches. It always ends with an idle word, even if that takes another batch.
+
+Urgent pages go out before routine ones. Within each priority, pages are reordered to waste few idle words,
+but those for one address stay as they were written.
+
+## The files
+Save files as UTF-8 or ASCII, and not as UTF-16. Each command reads standard input if its last file is
+left out, or for a file that's given as `-`. `check` can't read both of its files that way.
+
+In a file of pages, an address is a number from 8 to 2097151, and a function is from `/0` to `/3`, which is
+the default. A text is printable ASCII, and a line that starts with `#` is a comment. Addresses 2007664 to
+2007671 and 2045056 to 2045063 are refused, since they could be taken for the idle word or the sync word.
+So are 0 to 7, which could be taken for a lost signal.
+
+In a recording, white space is ignored, and a `#` begins a comment anywhere. `encode` puts each word on a
+line with a label, so that it's easy to damage one by hand.
+
+## The commands
+`plan`, `decode` and `check` work out their times at 1200 baud. For another speed, give them `--baud 512` or
+the like. If you give it twice, the last one counts.
+
+| Exit code | Meaning |
+|-|-|
+| 0 | All went well. |
+| 1 | `check` says `FAIL`, or `decode` found no batch or listed something that isn't `ok`. |
+| 2 | A file or the command line was refused. |
+| 3 | The output couldn't be written. A closed pipe, as with `\| head`, gives 141 instead. |
+
+### `check` judges a recording
+The table has the written pages first, with their written text, and then any other pages that were heard.
+Its STATUS column is explained under `decode`.
+
+| Result | Meaning |
+|-|-|
+| arrived | It was heard `ok`, with the same address, function and text. A heard page counts only once. |
+| too early | It arrived, but ahead of another that arrived and should precede it. Urgent pages precede routine ones, and pages for one address and priority come as written, whatever their functions. |
+| damaged | It was only heard `cut off` or `unconfirmed`, with the start of its text, even none or all of it. |
+| missing | No heard page was left that fits it. With no sync word, every page is missing. |
+| repeat | An extra page that would fit a written one, whole or damaged. Transmitters often send twice. |
+| unexpected | Any other extra page for an address in the file, with any function. |
+| other | A page for someone else's address. |
+
+The verdict is `PASS` just when every written page is `arrived` and nothing is `unexpected`. Noise,
+unreadable words and text with no address aren't listed, and fail nothing by themselves.
+
+### `decode` lists all that a recording holds
+Use it to see why a check failed. Here `sed` flips one bit in a word, and two in another.
+
+    $ sed '21s/^1/0/; 34s/^11/00/' tmp/sent | tmp/firepager decode
         START   AIRTIME  ADDRESS    REPAIRS  STATUS      TEXT
      506.7 ms  186.7 ms  1200000/1        1  ok          Engine 2 respond
      693.3 ms   26.7 ms  1200003/0        0  ok
@@ -75,69 +137,81 @@ another.
 | bad length | A batch that wasn't seen to end on time, or whose sync word may be false. Bits may have been lost or gained. |
 | no sync | Bits that are neither preamble nor in any batch that could be found. |
 
-The exit code is 1 if any line isn't `ok` or no batch is found, 2 for bad input, and 3 if the output
-couldn't be written. A closed pipe, as with `| head`, gives 141.
+When the signal is lost, a recording has a stretch of only 0s or only 1s, which is called a *dropout*. So a
+word that's all 0s or all 1s, or one flip from either, isn't readable. In a batch it's `unreadable`, and never
+counts as a repair. After a finished transmission it's `no sync`, and the pages stay `ok`.
 
-Some damage can't be seen, so run `check` as well. Five or more flips in one word
-can look like another word. The loss of exactly a batch's worth of bits leaves no trace, and nor does
-the loss of whole batches at either end of a transmission, unless that splits a page. A batch that
-slips but keeps its length, as when it loses one bit and gains another, can have wrong pages that are `ok`.
+### `plan` shows what `encode` would send
+A page's airtime runs from its address to its last text word, with any sync words between.
 
-When a recording stops exactly at a batch's end, that batch ends on time just when its last readable word
-is an idle word. So good pages are `unconfirmed` if such a batch was cut from a longer transmission and
-doesn't end with an idle word, or if its only closing idle word is unreadable. A second or false sync word
-still makes such a batch `bad length`.
+    $ tmp/firepager plan examples/tuesday.txt
+        START   AIRTIME  ADDRESS    BATCH  SLOT  PRIORITY  TEXT
+     506.7 ms  186.7 ms  1200000/1      1     0  urgent    Engine 2 respond
+     693.3 ms   26.7 ms  1200003/0      1     3  urgent
+     826.7 ms  293.3 ms  1200006/1      1     6  urgent    Chimney fire, 14 Mill Rd
+    1226.7 ms  240.0 ms  1200021/3      2     5  routine   Hose test Saturday
+    1520.0 ms  213.3 ms  1200010/3      3     2  routine   Drill at 7 tonight
 
-### Dropouts
-When the signal drops out, a recording has a stretch of only 0s or only 1s. So a word that's all 0s
-or all 1s, or one flip from either, isn't readable. In a batch it's `unreadable` like any other, and
-never counts as a repair. After a finished transmission it's `no sync`, and the pages stay `ok`.
-Addresses 0 to 7 could be taken for a dropout, so `plan` and `encode` refuse them, with any function.
+    5 pages in 3 batches, 1840.0 ms on the air at 1200 baud.
+    10 idle words spent waiting for slots (48 without reordering).
 
-A word that a dropout covers only in part can still look like another word.
+`plan` and `encode` take `--first ADDRESS`, a plain number with no function. That pager's pages go to the
+front, whatever their functions, and the rest are fitted in after them. This can take more air, so the
+figure for "without reordering" may be the smaller one. An address with no page in the file is refused, and
+so is a second `--first`.
 
-## A test from start to end
-Write the pages and encode them. Send those bits, save what a receiver hears, and give `check` both the
-pages and that recording. Here `sed` stands in for the radio, and ruins a text word and an address.
+    $ tmp/firepager plan examples/tuesday.txt --first 1200006
+        START   AIRTIME  ADDRESS    BATCH  SLOT  PRIORITY  TEXT
+     826.7 ms  293.3 ms  1200006/1      1     6  urgent    Chimney fire, 14 Mill Rd
+    1120.0 ms   26.7 ms  1200003/0      2     3  urgent
+    1413.3 ms  186.7 ms  1200000/1      3     0  urgent    Engine 2 respond
+    1680.0 ms  240.0 ms  1200021/3      3     5  routine   Hose test Saturday
+    1973.3 ms  213.3 ms  1200010/3      4     2  routine   Drill at 7 tonight
 
-    $ tmp/firepager encode examples/tuesday.txt > tmp/sent
-    $ sed '34s/^11/00/; /address 1200021/s/^01/10/' tmp/sent > tmp/heard
-    $ tmp/firepager check examples/tuesday.txt tmp/heard
-    LINE      START  ADDRESS    PRIORITY  RESULT   STATUS   TEXT
-       2  1520.0 ms  1200010/3  routine   arrived  ok       Drill at 7 tonight
-       3   826.7 ms  1200006/1  urgent    damaged  cut off  Chimney fire, 14 Mill Rd
-       4          -  1200021/3  routine   missing  -        Hose test Saturday
-       5   506.7 ms  1200000/1  urgent    arrived  ok       Engine 2 respond
-       6   693.3 ms  1200003/0  urgent    arrived  ok
+    5 pages in 4 batches, 2293.3 ms on the air at 1200 baud.
+    26 idle words spent waiting for slots (48 without reordering).
 
-    FAIL: 3 of 5 arrived, 0 too early, 1 damaged, 1 missing, 0 unexpected.
+Urgent callouts still precede all routine notices. So that pager's routine pages wait for everyone's
+urgent ones, and then lead the routine ones. To send one sooner, write it as `urgent`.
 
-The written pages come first, with their written text. Any other pages that were heard follow. Either
-file may be `-` for standard input, but not both.
+## Limits
+**Sending**
+- An urgent cancellation goes out ahead of the routine page that it cancels. If you write `routine 8 Drill at 7`
+  and then `urgent 8 Cancel drill`, the pager's last message is the drill. Give both the same priority.
+- Pages of one priority for different addresses may overtake each other, even if they're urgent.
+- With more than 16 pages of one priority, not counting those for `--first`, the order may not be the shortest.
+- No real pager has been tried. Numeric-only pagers, audio recordings and inverted bits aren't supported.
 
-| Result | Meaning |
-|-|-|
-| arrived | It was heard `ok`, with the same address, function and text. A heard page counts only once. |
-| too early | It arrived, but ahead of another that arrived and should precede it. Urgent pages precede routine ones, and pages for one address and priority come as written, whatever their functions. |
-| damaged | It was only heard `cut off` or `unconfirmed`, with the start of its text, even none or all of it. |
-| missing | No heard page was left that fits it. With no sync word, every page is missing. |
-| repeat | An extra page that would fit a written one, whole or damaged. Transmitters often send twice. |
-| unexpected | Any other extra page for an address in the file, with any function. |
-| other | A page for someone else's address. |
+**Damage that can't be seen.** In these cases `decode` can miss a page, or show a wrong one as `ok`, and
+still exit with 0. So run `check` as well.
+- A word with five or more flips can look like another word, and so can one that a dropout covers only in
+  part. An unreadable word casts no doubt on the rest of its batch. In a trial, 11 of 6,000 dropouts of 8 to
+  200 bits gave a wrong `ok` page.
+- A batch that's recorded twice can give one pager another's text as `ok`.
+- The loss of exactly a batch's worth of bits leaves no trace. Nor does the loss of whole batches at either
+  end of a transmission, unless that splits a page, so a recording may stop in a later transmission's
+  preamble, or have only idle words.
+- A batch can slip and keep its length. One that loses a bit and gains another gives a wrong `ok` page about
+  once in nine times. The last batch in a recording of a fixed length can too, if it slips by whole words and
+  its last readable word is still idle.
 
-It's `PASS`, with exit code 0, just when every written page is `arrived` and nothing is `unexpected`.
-`FAIL` exits with 1, and the other codes are as for `decode`. Noise, unreadable words and text with no
-address aren't listed, and fail nothing by themselves. `decode` shows them.
+**Good pages that aren't `ok`.** `check` calls these `damaged` or `missing`.
+- If a recording stops exactly at a batch's end, that batch's pages are `unconfirmed` unless its last readable
+  word is idle. That can happen if it was cut from a longer transmission, or if its only closing idle word is
+  unreadable.
+- Noise just after a transmission makes its last batch's pages `unconfirmed` about once in 70 times. One or two
+  stray bits ahead of the next sync word can do the same.
+- A lost sync word isn't worked out from the batches around it, so its whole batch is `no sync`. It takes two
+  flips to lose a transmission's first sync word, and five flips or a dropout to lose any other.
 
-### Limits of the verdict
+**The verdict**
 - A page is `too early` even if the one that should precede it was sent first, and only got through on
   a second sending. So a transmitter that kept the right order can fail.
 - The order of repeats isn't judged. A callout that's sent again after its cancellation passes.
-- Someone else's page for our address and function is a `repeat` if it's cut off before its text differs.
-- Noise just after a transmission makes its last batch `unconfirmed` about once in 70 times. Those pages
-  are then `damaged`.
-- 100,000 damaged pages for one pager take a second or two at 80 characters each. Texts of 1,000 characters,
-  cut off at every possible length, take about 20 seconds.
+- A false alarm can pass if its text or its address was lost. One with a written page's address and function
+  is a `repeat` if it's cut off before its text differs.
+- Checking 100,000 damaged pages for one pager takes a second or two at 80 characters each. With texts of
+  1,000 characters, cut off at every possible length, it takes about 20 seconds.
 
 ## What's proved
 **Reading either kind of file**
