@@ -213,82 +213,109 @@ still exit with 0. So run `check` as well.
 - Checking 100,000 damaged pages for one pager takes a second or two at 80 characters each. With texts of
   1,000 characters, cut off at every possible length, it takes about 20 seconds.
 
-## What's proved
-**Reading either kind of file**
-- No file is accepted if a comment goes on past a lone CR, or holds U+2028, U+2029, U+0085, a vertical tab
-  or a form feed. An editor may show those as a new line, so they could hide a page or bits. That other
-  comments are accepted is only tested.
+## What's proved, and what's only tested
+A rule that's *proved* has been shown by Stet's prover to hold for every input. One that's *only tested* has
+been tried on written and generated examples. In short, these four things are proved:
+1. `encode` sends every page once, with its address in its own slot, and urgent pages first.
+2. What `encode` sends is decoded unchanged and passes `check`, even with a flipped bit in every word.
+3. Text that follows an unreadable word is never given to the address before it.
+4. `check` never passes unless every written page was heard `ok`, unchanged and in an allowed order.
 
-**Sending with `encode`** (that `plan` shows the same is only tested)
-- Each line of a file that isn't blank or a comment becomes one page, in order and with that line's
-  number, or the file is refused. That a line is read rightly, and refused only if it's bad, is only tested.
-- The schedule has every page exactly once, and no routine page ahead of an urgent one. Each pager gets
-  its pages of one priority in the order they were written. All of that holds with `--first` too.
-- With `--first`, that pager's urgent pages lead the urgent ones, and its routine pages lead the routine
-  ones. A number given to `--first` is refused just when no page has that address.
-- Reordering to save air never delays the end of the urgent pages, or of the last page, though a single
-  page may wait longer. That's compared with sending the urgent pages as written and then the routine
-  ones, with any `--first` pager moved to the front of each.
-- Each page is laid out in that order, with its address in its own slot, as soon as that comes round,
-  and all of its text right behind. The rest is idle words, and each batch is led by a sync word.
-  `encode` prints just that transmission, with its labels.
+The proofs cover what goes into the tables, but the tables themselves, with their times, their counts and the
+verdict's line, are only tested. So is the command line. The proofs don't rule out a crash or a hang. Indexes and
+arithmetic that the compiler can't prove safe are checked at run time, and so is the rule that a recording's
+labels have no line break. The details follow, stage by stage.
 
-**The trip from `encode` to `decode` and `check`** (src/round_trip.stet)
+### Reading a file
+It's proved that:
+- Each line in a file of pages that isn't blank or a comment becomes one page, in order and with that line's
+  number, or else the file is refused.
+- Neither kind of file is accepted if a comment goes on past a lone CR, or holds U+2028, U+2029, U+0085, a
+  vertical tab or a form feed. An editor may show those as a new line, so they could hide a page or bits.
+
+It's only tested that files are read, that a line's priority, address and text are read rightly, that good
+lines and comments are accepted, that a NUL byte is refused, and that a refusal gives the right line and reason.
+
+### Sending
+It's proved, with or without `--first`, that:
+- Every page is sent exactly once, and no routine page goes ahead of an urgent one. Each pager gets its pages
+  of one priority in the order they were written.
+- Each page's address goes in its own slot, as soon as that comes round, with all of its text right behind.
+  The rest is idle words, and a sync word leads each batch. `encode` prints just that, with its labels.
+- The urgent pages of a `--first` pager lead the urgent ones, and its routine pages lead the routine ones. A
+  number that's given to `--first` is refused just when no page has that address.
+- Reordering to save air never delays the end of the urgent pages, or of the last page, though a single page
+  may wait longer. That's compared with sending the urgent pages as written and then the routine ones, with
+  any `--first` pager moved to the front of each.
+
+It's only tested that:
+- `plan` shows what `encode` sends.
+- With up to 16 pages of each priority, no allowed order has fewer idle words. The tests try every order of up
+  to six pages.
+- The words are really POCSAG's. A separate receiver in test/reference.py checks 25,000 pages.
+
+### The round trip
+This is about one whole transmission, with nothing before or after it. It's proved that:
 - What `encode` prints reads back as the bits of the transmission.
-- From those bits, with up to one flip in every word, even the preamble's, the decoder finds just the
-  pages that were sent, in order. Each is `ok`, with its own address, function and text. This is about
-  one whole transmission, with nothing before or after it.
-- Those bits pass `check` against the pages that they were made from, even if some pages are alike,
-  and with any `--first`.
-- Two to four flips in a word of a batch make it unreadable. If it's the first sync word, its batch
-  isn't found.
+- With up to one flip in every word, even the preamble's, the decoder finds just the pages that were sent, in
+  order. Each is `ok`, with its own address, function and text.
+- Those bits pass `check` against the pages that they were made from, even if some pages are alike, and with
+  any `--first`.
+- Two to four flips in a word of a batch make it unreadable. If it's the first sync word, its batch isn't found.
 
-**Decoding any recording at all**
-- No bit is skipped: each counts as part of a batch, as preamble or as noise. A readable sync word never
-  begins in preamble or noise, and only bits that nearly all alternate count as preamble.
-- An address's lowest three bits are the slot that it was heard in, counted from its batch's sync word.
+It's only tested that pages come through when a recording has several transmissions, a short preamble, or a
+dropout after the end.
+
+### Decoding
+For any recording at all, it's proved that nothing is hidden:
+- Every bit counts as part of a batch, as preamble or as noise. A readable sync word never begins in preamble
+  or noise, and only bits that nearly all alternate count as preamble.
 - Every address, piece of text, unreadable word, stretch of noise and `bad length` batch is listed, and
   nothing else is.
-- An address is given only the text words that follow it with no break. Nothing after an unreadable
-  word is given to the address before it.
-- A page is `ok` just when it runs up to an idle word or an address, and neither it nor that word is in
-  a `bad length` batch. Spotting lost or gained bits is only tested, and some damage can't be seen, so
-  `ok` doesn't prove that the page is what was sent.
-- A batch that ends exactly where the recording stops is `bad length` unless its last readable word is idle.
-- A word in a batch that's all 0s or all 1s, or one flip from either, is unreadable and isn't a
-  repair. It's never an address or text, and nothing after it is given to the address before it.
-- A page's airtime runs from the start of its address word to the end of its last word.
-- A page's text never has an ASCII control character.
+- A word in a batch that's all 0s or all 1s, or one flip from either, is unreadable and isn't a repair.
 - `decode` exits with 0 only if it found a sync word and all that it listed is `ok`.
 
-**Checking any recording at all** (src/verdict.stet)
-- `check` never passes unless every written page has its own `ok` heard page, with the same address,
-  function and text. Among those heard pages, urgent ones came before routine ones, and each pager's
-  pages of one priority came as written. A `repeat` may come in any order.
-- It never passes if a page heard for an address in the file fits none of the written ones. A damaged
-  page fits with only the start of a text, or none, so a false alarm can pass if its text or address was lost.
+It's also proved how each page is put together:
+- An address's lowest three bits are the slot that it was heard in, counted from its batch's sync word.
+- An address is given only the text words that follow it with no break, and so nothing after an unreadable word.
+- A page is `ok` just when it runs up to an idle word or an address, and neither it nor that word is in a
+  `bad length` batch. Some damage can't be seen, so that doesn't prove that the page is what was sent.
+- A batch that ends exactly where the recording stops is `bad length` unless its last readable word is idle.
+- A page's airtime runs from the start of its address word to the end of its last word.
+- A page's text never has an ASCII control character.
+
+It's only tested that:
+- A batch is `bad length` if it got shorter or longer, or if its sync word is false. NOTES.md has the rules.
+- Text with no address is shown readably.
+- The time to decode grows only in step with a recording's length. test/large_decode.py times contrived
+  recordings of an hour or two.
+
+### Checking
+For any recording at all, it's proved that:
+- `check` never passes unless every written page has its own `ok` heard page, with the same address, function
+  and text. Among those heard pages, urgent ones came before routine ones, and each pager's pages of one
+  priority came as written. A `repeat` may come in any order.
+- It never passes if a page that was heard for an address in the file fits none of the written ones. A damaged
+  page fits with only the start of a text, or none.
 - Every written page and every heard page is in exactly one row, and text with no address is in none.
-- Pages are paired by the two rounds in NOTES.md, and each row has the result that the table above gives.
+- Pages are paired by the two rounds in NOTES.md, and each row has the result that the table of results gives.
 - The exit code is 0 just when every row is `arrived`, `repeat` or `other`.
 
-The proofs cover what goes into the tables, and not how it's printed. They don't rule out a crash or a
-hang. Indexes and arithmetic that the compiler can't prove safe are checked at run time, and so is the
-rule that a recording's labels have no line break.
+It's only tested that `check` is quick. test/large_check.py times it on 100,000 pages for one pager.
 
-## What's only tested
-- Reading files, refusing a NUL byte, the line and the reason that a refusal gives, the command line, and
-  reading a page's priority, address and text from its line.
-- All three tables, with their times and counts, the verdict's line, and that `plan` agrees with `encode`.
-- That `check` is quick. test/large_check.py times it on 100,000 pages for one pager.
-- That the time to decode grows only in step with a recording's length. test/large_decode.py times it on
-  contrived recordings of an hour or two.
-- With up to 16 pages of each priority, the search is exact, so no allowed order has fewer idle words.
-  Pages for `--first` don't count toward the 16. That's compared with trying every order of up to six,
-  with and without `--first`. Longer lists may not get the best order.
-- That a batch is `bad length` if it got shorter or longer, or if its sync word is false. NOTES.md has
-  the rules, and the cases that they miss.
-- That pages come through when a recording has several transmissions, a short preamble, or a dropout
-  after the end.
-- What's shown for text that has no address.
-- That the words are really POCSAG's. A separate receiver in test/reference.py checks 25,000 pages. No
-  real pager has been tried.
+## Working on the code
+src/main.stet is the command line, and each other module in src/ says what it's for at its top.
+
+| Job | Modules |
+|-|-|
+| Reading a file | text_file, and then pages or recording |
+| Sending | plans, schedule, search, batches, recording |
+| Decoding | framing (with bitstream, gaps and trust), receiver, findings |
+| Checking | verdict, pairing, pool |
+| The tables | report |
+| The format itself | words, check_bits, characters |
+| Proving the round trip | clear_signal, round_trip |
+
+A module's tests are beside it, and its lemmas are in src/proofs/. The tests in src/end_to_end/ run whole
+commands, and the scripts in test/ run the built program. [NOTES.md](NOTES.md) has the rules that a change
+has to keep. Before you commit, run `stet prove --thorough` and `stet test --thorough --scripts`.
