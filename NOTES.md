@@ -26,56 +26,42 @@ Rules 6 to 8 are about damage that can be seen. README.md gives the limits.
 13. The time to decode grows only in step with a recording's length, whatever it holds.
 
 ## Other rules
-- The format is POCSAG with 7-bit text, and a "slot" is a POCSAG frame, which has room for two codewords.
-  The 4-bit digits of numeric-only pagers aren't supported, and nor are audio recordings.
-- Pages of one priority for different addresses may overtake each other, even urgent ones. Pages for one
-  address and priority don't, even where that would save air.
-- `--first` puts one address's pages, with any function, ahead of the others of their priority, even if
-  that takes more air. The others are ordered from where those end.
-- `--first` takes only digits. Anything else is refused before the file is read, and so is a second `--first`,
-  even with the same address. Digits that match no page, even if they couldn't be an address, are refused
-  after any mistake in the file.
-- If `--baud` is given twice, the last counts.
-- Addresses 2007664 to 2007671 and 2045056 to 2045063 are refused, since their words could be taken
-  for the idle word or the sync word.
-- `decode` shows other senders' pages for addresses 0 to 7, and `check` lists them as `other`. With
-  function 0, such an address is all 0s, so it's taken for a dropout.
-- A file with a bad line, or with no pages, sends nothing. The first bad line is named.
-- In a file of pages, # begins a comment only at the start of a line. A priority may be in any case,
-  and the blanks around a text are dropped.
-- Either kind of file is refused if it has a NUL byte anywhere, even in a comment, since it may be UTF-16.
-  The first line with one is named, ahead of every other mistake in that file.
-- Lines end with LF or CR LF, and are counted by their LFs. In either kind of file, a comment is refused if
-  it goes on past a lone CR, or holds U+2028, U+2029, U+0085, a vertical tab or a form feed, even at its end.
-  The first such line is named, ahead of any mistake but a NUL. A lone CR after a # in a page's text counts too.
-- A transmission is 576 bits of preamble and then whole batches. It always ends with an idle word,
-  even if that takes another batch.
-- Priority isn't sent, so `decode` can't show it. It reads every function's text as 7-bit characters.
-- `decode` drops NUL, ETX and EOT from the end of a text, and shows other controls as pictures, like ␊.
-- A recording may hold several transmissions, and needs no preamble. Inverted bits aren't recognized.
+### Files and options
+- A priority may be in any case, and the blanks around a page's text are dropped.
+- Lines end with LF or CR LF, and are counted by their LFs. A byte-order mark at the start is ignored.
+- A file is refused for the first of these that it has, and the first line with that mistake is named:
+  1. A NUL byte anywhere, even in a comment, since the file may be UTF-16.
+  2. A line break in a comment, of a kind that README.md lists. Any but a CR counts even at the comment's
+     end. A lone CR counts after a # in a page's text too, though that begins no comment.
+  3. A line that isn't a page, or in a recording isn't bits.
+- A file with no pages is refused. Nothing is sent from a file that's refused.
+- A `--first` that isn't all digits is refused before the file is read, and so is a second one, even with the
+  same address. Digits that match no page, even if they couldn't be an address, are refused after any
+  mistake in the file.
+- `check` reads the pages before the recording. Whatever it refuses in a file, even that it's missing or has
+  no pages, the message begins with `pages:` or `recording:`.
+
+### Decoding
+- A recording may hold several transmissions, and needs no preamble.
 - Bits between batches are judged 32 at a time. They're preamble if at most one in eight repeats the
   bit before, and otherwise `no sync`. A shorter last piece is also preamble if the last 32 bits are.
-- A batch ends on time if a sync word with up to four flips comes next, or its last word is idle and no
-  readable word follows, or the recording ends there and its last readable word is idle. A dropout
-  isn't a readable word. A batch with a second sync word among its words never ends on time.
-- Parts of two words can spell a sync word. So a batch with a sync or idle word lying across its own
-  words is `bad length` too, unless it has an idle word of its own, or comes just after a trusted
-  batch or 544 bits of preamble.
+- A batch is either trusted or doubted, and a doubted one is listed as `bad length`. It's trusted just when it
+  ends on time and is in step:
+  - It ends on time if a sync word with up to four flips comes next, or its last word is idle and no
+    readable word follows, or the recording ends there and its last readable word is idle. A batch with a
+    second sync word among its words never ends on time.
+  - Parts of two words can spell a sync word. So a batch is out of step if a sync or idle word lies across its
+    own words, unless it has an idle word of its own, or comes just after a trusted batch or 544 bits of
+    preamble.
+- Priority isn't sent, so `decode` can't show it. It reads every function's text as 7-bit characters.
+- `decode` drops NUL, ETX and EOT from the end of a text, and shows other controls as pictures, like ␊.
+- `decode` shows other senders' pages for addresses 0 to 7, and `check` lists them as `other`. With
+  function 0, such an address is all 0s, so it's taken for a dropout.
 - A page's REPAIRS counts its own words. The total also counts sync and idle words.
-- An unreadable word casts no doubt on the words beside it, or on the rest of its batch. So a dropout over
-  part of a word can give a wrong `ok` page (11 of 6,000 dropouts of 8 to 200 bits did). So can a batch
-  that slips and keeps its length: one that loses a bit and gains another (about one in nine), or the last
-  in a recording of a fixed length, if it slips by whole words and its last readable one is still idle.
-- A last idle word isn't enough to trust a batch. After a finished transmission, random noise begins with
-  a readable word about once in 70 times, and so can one or two stray bits ahead of a sync word. The last
-  batch's good pages are then `unconfirmed`.
-- A lost sync word isn't worked out from the batches around it. A transmission's first with two flips, or
-  any with five or under a dropout, makes its whole batch `no sync`.
-- `decode` exits with 0 for a recording that stops in a later transmission's preamble, or has only idle words.
+
+### Checking
 - `check` pairs pages by address and function, in two rounds: `ok` pages with the same text, and then
   `cut off` or `unconfirmed` ones with the start of it, even none or all. In each round, the unpaired written
   pages take the earliest free page that fits, urgent ones first and otherwise as written. They do so even
-  if that leaves a later page `missing` where another choice wouldn't.
-- Only pages from the first round can be `too early`, or make another so.
-- `check` reads the pages before the recording. Whatever it refuses in a file, even that it's missing or has
-  no pages, the message begins with `pages:` or `recording:`.
+  if that leaves a later page `missing` where another choice wouldn't. Only pages from the first round can
+  be `too early`, or make another so.
