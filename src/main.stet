@@ -67,7 +67,6 @@ fn read_pages(file: cli.FileOrDash?) -> List<Page> {
 
   contents = read(file, :of_pages)
   written = pages.parse(contents) catch e { fail bad_line(e.number, e.problem.message) }
-
   if written.is_empty() { fail BadInput { message: "there are no pages to send" } }
   written
 }

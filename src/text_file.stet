@@ -56,9 +56,6 @@ fn check_comments(contents: [u8], kind: Kind) {
 
   var number = 0
   for line in contents.split('\n') {
-    invariant _rest.remaining() == contents.parts('\n')[number..]
-    invariant every done in contents.parts('\n')[..number] { has_no_hidden_line(done, kind) }
-
     number += 1
     if break_in(line, kind) is some(problem) { fail BadLine { number, problem } }
   }

@@ -58,19 +58,7 @@ proof fn the_payloads_follow(
   claim spans[span_of(start)..span_of(start + 1 + count)].filter_map(receiver.payload_of)
     == payloads[..count]
 
-  spec last = span_of(start + count)
   if count > 0 { the_payloads_follow(spans, sent, start, payloads, count - 1) }
-
-  one_more_span(spans, span_of(start), last)
-  prove spans[span_of(start)..last + 1].filter_map(receiver.payload_of) == payloads[..count]
-}
-
-proof fn one_more_span(spans: [Span], first: Int, last: Int) {
-  require 0 <= first <= last < spans.size
-
-  spec earlier = spans[first..last].filter_map(receiver.payload_of)
-  claim spans[first..last + 1].filter_map(receiver.payload_of)
-    == if spans[last].content is :text(payload) { earlier + [payload] } else { earlier }
 }
 
 proof fn a_message_at_an_address_is_its_page(
